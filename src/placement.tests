@@ -1,0 +1,95 @@
+import random
+import ./route { Route }
+
+fn route_of(length: Meters, stretches: [(Int, Int)]) -> Route {
+  Route { length, forbidden: stretches.map(((first, last)) => Stretch { first, last }) }
+}
+
+fn positions_of(take route: Route, repeaters: Int) -> List<Meters>? {
+  var layout = Layout.without_repeaters(route)
+  for _ in 0..repeaters { layout = try add_repeater(layout, 0.1) }
+  layout.positions
+}
+
+test "on an open route, the spans differ by a meter at most" {
+  expect positions_of(route_of(102, []), 3) == some([25, 50, 76])
+}
+
+test "a repeater moves to the nearer side of a stretch, and the others share the difference" {
+  expect positions_of(route_of(400, [(181, 240)]), 3) == some([90, 180, 290])
+}
+
+test "stretches that touch or overlap, in any order, leave no place between them" {
+  expect positions_of(route_of(100, [(51, 70), (35, 50), (40, 45)]), 1) == some([34])
+}
+
+test "a single free meter can hold one repeater" {
+  route = route_of(100, [(0, 29), (31, 100)])
+  expect positions_of(route, 1) == some([30])
+  expect positions_of(route, 2) is none
+}
+
+// Returns the least total gain, as a ratio, for each count up to `most` that fits. It tries every
+// allowed multiple of `grid` for every repeater.
+fn model_gains(route: Route, loss: F64, grid: Int, most: Int) -> List<F64> {
+  var places = List<Int>()
+  for place in grid..route.length by grid {
+    if not route.forbidden.any(s => s.first <= place <= s.last) { places.push(place) }
+  }
+
+  places.push(route.length)
+  gain = List.filled_by(route.length / grid + 1, n => F64(10).pow(F64(n * grid) * loss / 10.0))
+  var to_place = places.map(place => gain[place / grid]), least = List<F64>()
+  for _ in 0..=min(most, places.size - 1) {
+    least.push(to_place[places.size - 1])
+    for end in reverse 0..places.size {
+      to_place[end] = F64.infinity()
+      for start in 0..end {
+        span_gain = gain[(places[end] - places[start]) / grid]
+        to_place[end] = min(to_place[end], to_place[start] + span_gain)
+      }
+    }
+  }
+
+  least
+}
+
+fn random_route(edit rng: random.Rng, length: Meters, stretches: Int, widest: Int) -> Route {
+  var forbidden = List<Stretch>()
+  for _ in 0..stretches {
+    first = rng.below(length + 1)
+    forbidden.push(Stretch { first, last: min(first + rng.below(widest), length) })
+  }
+
+  Route { length, forbidden }
+}
+
+test "on short routes, every count is as quiet as a search of every meter" {
+  var rng = random.new(1)
+  for _ in 0..3000 {
+    length = 1 + rng.below(90)
+    stretches = rng.below(14)
+    widest = 1 + rng.below(14)
+    route = random_route(edit rng, length, stretches, widest)
+    loss = 0.01 + rng.float()
+    var layout: Layout? = Layout.without_repeaters(route)
+    for least in model_gains(route, loss, 1, length) {
+      found = layout else panic("the model found room in {route}")
+      expect total_gain_db(found, loss).is_near(10.0 * least.log10(), 1e-9)
+      layout = add_repeater(found, loss)
+    }
+
+    expect layout is none
+  }
+}
+
+test "across an ocean, no layout on a 10 km grid is quieter" {
+  var rng = random.new(each(1..5))
+  route = random_route(edit rng, 9_000_000, 40, 150_000)
+  loss = 0.16e-3
+  var layout = Layout.without_repeaters(route)
+  for least in model_gains(route, loss, 10_000, 160) {
+    expect total_gain_db(layout, loss) <= 10.0 * least.log10() + 1e-9
+    layout = add_repeater(layout, loss) else panic("there's room")
+  }
+}
