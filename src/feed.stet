@@ -1,0 +1,145 @@
+// The electrical feed. One shore drives a direct current through the cable and every repeater in
+// series, and it returns through the sea. The arithmetic is exact, and rounds every need upward.
+import ./route { Meters }
+
+pub type Millivolts = Int where 0 <= it <= 1_000_000_000
+pub type Milliamps = Int where 1 <= it <= 100_000
+pub type Nanowatts = Int where 1 <= it <= 100_000_000
+
+// How the cable is powered.
+pub data Supply {
+  max_millivolts: Millivolts,
+  max_milliamps: Milliamps,
+  milliohms_per_km: Resistance,
+  earth_millivolts_per_km: EarthPotential,  // An allowance for magnetic storms.
+}
+
+pub type Resistance = Int where 1 <= it <= 100_000
+pub type EarthPotential = Int where 0 <= it <= 100_000
+
+// What each repeater has to power.
+pub data Repeater {
+  signals: Signals,        // Every channel of every fiber, in both directions.
+  efficiency: Efficiency,  // Light out for electricity in, in hundredths of a percent.
+  overhead_milliwatts: Overhead,
+}
+
+pub type Signals = Int where 1 <= it <= 200_000
+pub type Efficiency = Int where 10 <= it <= 10_000
+pub type Overhead = Int where 0 <= it <= 1_000_000
+
+// All that decides the feed, apart from the light power.
+pub data Circuit { supply: Supply, repeater: Repeater, repeaters: Size, length: Meters }
+
+// What one shore has to supply when it feeds the whole cable. A cable without repeaters isn't fed.
+pub data Feed {
+  milliamps: Int = 0,
+  conductor_millivolts: Int = 0,
+  repeater_millivolts: Int = 0,
+  earth_millivolts: Int = 0,
+}
+
+pub fn Feed.millivolts(self) -> Int {
+  @conductor_millivolts + @repeater_millivolts + @earth_millivolts
+}
+
+// True if this voltage and current, from one shore, cover the conductor's heat, the earth potential
+// and every repeater. It balances power in picowatts, with no rounding.
+pub spec fn Circuit.is_powered(self, light: Int, millivolts: Int, milliamps: Int) -> Bool {
+  supplied = millivolts * milliamps * 1_000_000
+  heat = milliamps * milliamps * @supply.milliohms_per_km * @length
+  earth = milliamps * @supply.earth_millivolts_per_km * @length * 1000
+  overhead = @repeaters * @repeater.overhead_milliwatts * 1_000_000_000
+  emitted = @repeaters * @repeater.signals * light * 1000
+  @repeaters == 0
+    or (milliamps >= 1
+      and (supplied - heat - earth - overhead) * @repeater.efficiency >= emitted * 10_000)
+}
+
+// Returns the electrical power that a repeater draws to emit `light` in each signal.
+pub fn Repeater.microwatts(self, light: Nanowatts) -> Int {
+  (@signals * light * 10).ceil_div(@efficiency) + @overhead_milliwatts * 1000
+}
+
+// Returns the feed that needs the least voltage.
+pub fn Circuit.feed(self, light: Nanowatts) -> Feed {
+  claim @is_powered(light, result.millivolts(), result.milliamps)
+  claim 0 <= result.milliamps <= @supply.max_milliamps
+
+  if @repeaters == 0 { return Feed {} }
+  microwatts = @repeaters * @repeater.microwatts(light)
+  microohms = @supply.milliohms_per_km * @length
+  milliamps = best_milliamps(microwatts, microohms, @supply.max_milliamps)
+  feed = Feed {
+    milliamps,
+    conductor_millivolts: (milliamps * microohms).ceil_div(1_000_000),
+    repeater_millivolts: microwatts.ceil_div(milliamps),
+    earth_millivolts: (@supply.earth_millivolts_per_km * @length).ceil_div(1000),
+  }
+
+  proof drops_cover_the_power(self, light, @repeater.microwatts(light), feed)
+  feed
+}
+
+// If each of the three voltage drops is enough for its own part, their sum powers the whole
+// circuit.
+proof fn drops_cover_the_power(circuit: Circuit, light: Int, microwatts_each: Int, feed: Feed) {
+  spec current = feed.milliamps
+  spec count = circuit.repeaters
+  spec for_light = microwatts_each - circuit.repeater.overhead_milliwatts * 1000
+  spec conductor = current * circuit.supply.milliohms_per_km * circuit.length
+  spec earth = circuit.supply.earth_millivolts_per_km * circuit.length
+  spec millivolts = feed.conductor_millivolts + feed.repeater_millivolts + feed.earth_millivolts
+
+  require current >= 1
+  require feed.conductor_millivolts * 1_000_000 >= conductor
+  require feed.earth_millivolts * 1000 >= earth
+  require feed.repeater_millivolts * current >= count * microwatts_each
+  require for_light * circuit.repeater.efficiency >= circuit.repeater.signals * light * 10
+
+  claim circuit.is_powered(light, millivolts, current)
+
+  spec overhead = count * circuit.repeater.overhead_milliwatts * 1_000_000_000
+  spec left =
+    millivolts * current * 1_000_000 - conductor * current - earth * current * 1000 - overhead
+  scale(feed.conductor_millivolts * 1_000_000, conductor, current)
+  scale(feed.earth_millivolts * 1000, earth, current)
+  scale(for_light * circuit.repeater.efficiency, circuit.repeater.signals * light * 10, count)
+  scale(left, count * for_light * 1_000_000, circuit.repeater.efficiency)
+}
+
+proof fn scale(more: Int, less: Int, factor: Int) {
+  require more >= less, factor >= 0
+  claim more * factor >= less * factor
+}
+
+// More current drops more voltage in the conductor and less in the repeaters. The sum is least when
+// the two are equal, which is at the square root of power over resistance. The quarter makes
+// that round to whichever whole milliamp needs less voltage.
+fn best_milliamps(microwatts: Int, microohms: Int, limit: Milliamps) -> Milliamps {
+  ideal = (1e6 * F64(microwatts) / F64(microohms) + 0.25).sqrt()
+  ideal.round().to_int_clamped(1, limit)
+}
+
+pub fn Circuit.can_feed(self, light: Nanowatts) -> Bool {
+  @feed(light).millivolts() <= @supply.max_millivolts
+}
+
+// Returns the most light, up to `wanted`, that one shore can feed within its voltage limit, or none
+// if it can't feed any.
+pub fn Circuit.most_light(self, wanted: Nanowatts) -> Nanowatts? {
+  claim if result is some(light) { light <= wanted and @can_feed(light) }
+
+  if @can_feed(wanted) { return wanted }
+  if not @can_feed(1) { return none }
+
+  var fed: Nanowatts = 1, too_much = wanted
+  while too_much - fed > 1 {
+    invariant fed <= too_much <= wanted and @can_feed(fed)
+
+    middle = (fed + too_much) / 2
+    if @can_feed(middle) { fed = middle } else { too_much = middle }
+  }
+
+  fed
+}
