@@ -22,6 +22,7 @@ pub fn total_gain_db(layout: Layout, loss_db_per_meter: F64) -> F64 {
 // the route has no room for it.
 pub fn add_repeater(best: Layout, loss_db_per_meter: F64) -> Layout? {
   claim if result is some(layout) { layout.route == best.route }
+  claim if result is some(layout) { layout.positions.size == best.positions.size + 1 }
 
   stretches = merged(best.route.forbidden)
   pins = possible_pins(best, stretches)
@@ -33,6 +34,7 @@ pub fn add_repeater(best: Layout, loss_db_per_meter: F64) -> Layout? {
   }
 
   _ = positions.pop()  // The last run ends on the far shore.
+  if positions.size != best.repeaters() + 1 { panic("the pins count one more repeater") }
   Layout.checked(best.route, positions) else panic("the search only uses allowed positions")
 }
 

@@ -1,0 +1,147 @@
+// Designs a cable for each repeater count, and recommends the one that carries the most data.
+import ./feed { Circuit, Efficiency, Feed, Nanowatts, Overhead, Repeater, Supply }
+import ./optics { Chain, Optics, Quality }
+import ./placement
+import ./route { Layout, Route }
+
+pub type Dollars = Int where 0 <= it <= 1_000_000_000
+
+// All that a planner enters.
+pub data Cable {
+  route: Route,
+  optics: Optics,
+  supply: Supply,
+  efficiency: Efficiency,
+  overhead_milliwatts: Overhead,
+  dollars_per_km: Dollars,
+  dollars_per_repeater: Dollars,
+}
+
+pub fn Cable.circuit(self, repeaters: Size) -> Circuit {
+  // The feed has to cover the whole route, and both fibers of each pair in every repeater.
+  claim result.length == @route.length
+    and result.repeaters == repeaters
+    and result.supply == @supply
+  claim result.repeater.signals == 2 * @optics.fiber_pairs * @optics.channels
+  claim result.repeater.efficiency == @efficiency
+  claim result.repeater.overhead_milliwatts == @overhead_milliwatts
+
+  repeater = Repeater {
+    signals: 2 * @optics.fiber_pairs * @optics.channels,
+    efficiency: @efficiency,
+    overhead_milliwatts: @overhead_milliwatts,
+  }
+
+  Circuit { supply: @supply, repeater, repeaters, length: @route.length }
+}
+
+// What keeps a design's light from being stronger.
+pub type LightLimit = distortion | amplifier | voltage
+
+// The best that a cable can do with some number of repeaters.
+pub data Design {
+  layout: Layout,
+  light: Nanowatts,  // In each channel, as it leaves an amplifier.
+  light_limit: LightLimit,
+  quality: Quality,  // At the receiving shore.
+  feed: Feed,
+  megabits_per_second: Int,
+  dollars: Int,
+}
+
+pub fn Design.has_margin(self) -> Bool { @quality.margin_db >= 0.0 }
+
+// True if the design is for this cable's route, and one shore can power it within the limits.
+pub spec fn Cable.supports(self, design: Design) -> Bool {
+  millivolts = design.feed.conductor_millivolts
+    + design.feed.repeater_millivolts
+    + design.feed.earth_millivolts
+  design.layout.route == @route
+    and millivolts <= @supply.max_millivolts
+    and design.feed.milliamps <= @supply.max_milliamps
+    and @circuit(design.layout.repeaters())
+      .is_powered(design.light, millivolts, design.feed.milliamps)
+}
+
+// Chooses the light power for a layout. Returns none if one shore can't feed that many repeaters.
+fn Cable.design(self, layout: Layout) -> Design? {
+  proved require layout.route == @route
+  claim if result is some(design) { @supports(design) and design.layout == layout }
+
+  repeaters = layout.repeaters()
+  total_gain_db = placement.total_gain_db(layout, @optics.loss_db_per_meter)
+  chain = Chain { spans: repeaters + 1, total_gain_db }
+  circuit = @circuit(repeaters)
+  clearest = @optics.clearest_light(chain)
+  light = try circuit.most_light(clearest)
+  quality = @optics.quality(chain, light)
+  Design {
+    layout,
+    light,
+    light_limit: light_limit(light < clearest, light == @optics.max_light),
+    quality,
+    feed: circuit.feed(light),
+    megabits_per_second: @optics.megabits_per_second(quality),
+    dollars: (@route.length * @dollars_per_km).ceil_div(1000) + repeaters * @dollars_per_repeater,
+  }
+}
+
+table light_limit(is_short_of_power: Bool, is_at_maximum: Bool) -> LightLimit {
+  true  | _     => :voltage
+  false | true  => :amplifier
+  false | false => :distortion
+}
+
+// Why no higher count is worth trying. Once an added repeater raises the noise, so does every later
+// one (see placement.stet), while distortion only grows and each repeater's power only shrinks.
+pub type End = no_room | no_power | more_noise
+
+// A design for each repeater count that's worth trying, from none upward.
+pub type Study {
+  pub readonly cable: Cable,
+  pub readonly designs: List<Design>,
+  pub readonly end: End,
+}
+  claim every design in @designs { @cable.supports(design) }
+  claim every count, design in @designs { design.layout.positions.size == count }
+
+pub fn Study.of(cable: Cable) -> Study {
+  claim identical(result.cable, cable)
+
+  loss = cable.optics.loss_db_per_meter
+  var designs = List<Design>(), layout = Layout.without_repeaters(cable.route)
+  loop {
+    design = cable.design(layout) else return Study { cable, designs, end: :no_power }
+    designs.push(design)
+    next = placement.add_repeater(layout, loss) else return Study { cable, designs, end: :no_room }
+    if placement.total_gain_db(next, loss) >= placement.total_gain_db(layout, loss) {
+      return Study { cable, designs, end: :more_noise }
+    }
+
+    layout = next
+  }
+}
+
+// Returns the design with the most capacity among those whose signal is strong enough. In a tie, it
+// has the fewest repeaters.
+pub fn Study.recommended(self) -> read Design? {
+  claim (result is none) == @designs.all(design => not design.has_margin())
+  claim if result is some(chosen) { @cable.supports(chosen) and chosen.quality.margin_db >= 0.0 }
+  claim if result is some(chosen) {
+    every other in @designs {
+      if other.has_margin() { other.megabits_per_second <= chosen.megabits_per_second }
+    }
+  }
+
+  var best: Size? = none
+  for count, design in @designs {
+    if not design.has_margin() { continue }
+    if best is some(leader) and @designs[leader].megabits_per_second >= design.megabits_per_second {
+      continue
+    }
+
+    best = count
+  }
+
+  @designs[try best]
+}

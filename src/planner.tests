@@ -1,0 +1,99 @@
+import random
+import ./route { Stretch }
+import ./samples { pacific }
+
+fn recommendation(cable: Cable) -> Design {
+  Study.of(cable).recommended() else panic("this cable should have a design")
+}
+
+test "a transpacific cable is limited by its voltage, and uses all of it" {
+  design = recommendation(pacific)
+  expect design.light_limit == :voltage
+  expect 14_999_900 <= design.feed.millivolts() <= 15_000_000
+  expect design.dollars == 180_000_000 + 400_000 * design.layout.repeaters()
+}
+
+test "with power to spare, the limit is distortion or the amplifier" {
+  var cable = pacific
+  cable.supply.max_millivolts = 100_000_000
+  expect recommendation(cable).light_limit == :distortion
+  cable.optics.max_light = 100_000
+  expect recommendation(cable).light_limit == :amplifier
+}
+
+test "a short cable needs no repeater, and so no voltage" {
+  var cable = pacific
+  cable.route.length = 100_000
+  cable.supply.max_millivolts = 0
+  expect recommendation(cable).layout.spans() == [100_000]
+  expect Study.of(cable).end == :no_power
+}
+
+test "nothing is recommended if a stretch is too long for the light to cross" {
+  var cable = pacific
+  cable.route.forbidden = [
+    each(Stretch { first: 4_000_000, last: 4_400_000 }, Stretch { first: 0, last: 9_000_000 }),
+  ]
+  expect Study.of(cable).recommended() is none
+}
+
+// Returns the signal-to-noise ratio of these spans at a light power, or none if the feed would be
+// over the limit. It follows README.md's formulas in plain watts, and `slack_volts` allows for the
+// rounding of the feed.
+fn model_snr(cable: Cable, spans: [Int], watts: F64, slack_volts: F64) -> F64? {
+  fiber = cable.optics
+  km = F64(cable.route.length) / 1000.0
+  light = 2.0 * F64(fiber.fiber_pairs * fiber.channels) * watts
+  each_repeater = light / (F64(cable.efficiency) / 1e4) + F64(cable.overhead_milliwatts) / 1000.0
+  power = F64(spans.size - 1) * each_repeater
+  ohms = F64(cable.supply.milliohms_per_km) / 1000.0 * km
+  amps = min((power / ohms).sqrt(), F64(cable.supply.max_milliamps) / 1000.0)
+  volts = amps * ohms + power / amps + F64(cable.supply.earth_millivolts_per_km) / 1000.0 * km
+  if spans.size > 1 and volts + slack_volts > F64(cable.supply.max_millivolts) / 1000.0 {
+    return none
+  }
+
+  var unwanted = 0.0
+  for span in spans {
+    gain = F64(10).pow((F64(span) * fiber.loss_db_per_meter + fiber.noise_figure_db) / 10.0)
+    unwanted += gain * 1.2816e-19 * fiber.symbols_per_second
+    unwanted += fiber.distortion_per_square_watt * watts.powi(3)
+  }
+
+  watts / unwanted
+}
+
+fn random_cable(edit rng: random.Rng) -> Cable {
+  var cable = pacific
+  cable.route.length = 200_000 + rng.below(1_000_000)
+  for _ in 0..rng.below(6) {
+    first = rng.below(cable.route.length - 70_000)
+    cable.route.forbidden.push(Stretch { first, last: first + rng.below(70_000) })
+  }
+
+  cable.supply.max_millivolts = 1_000_000 + rng.below(4_000_000)
+  cable.supply.max_milliamps = 300 + rng.below(2000)
+  cable.optics.distortion_per_square_watt = F64(rng.below(4)) * 300.0
+  cable.optics.required_snr_db = 0.0
+  cable
+}
+
+test "no count or light power beats the recommendation, even past the end of the study" {
+  var rng = random.new(each(0..25))
+  cable = random_cable(edit rng)
+  design = recommendation(cable)
+  snr = model_snr(cable, design.layout.spans(), F64(design.light) * 1e-9, -1e-6)
+    else panic("the recommendation is over the voltage limit")
+  expect (10.0 * snr.log10()).is_near(design.quality.snr_db, 1e-9)
+
+  var layout = Layout.without_repeaters(cable.route)
+  for _ in 0..Study.of(cable).designs.size * 2 {
+    spans = layout.spans()
+    for step in 0..100 {
+      watts = 2e-3 * F64(0.95).powi(step)
+      if model_snr(cable, spans, watts, 0.02) is some(other) { expect other <= snr * 1.000001 }
+    }
+
+    layout = placement.add_repeater(layout, cable.optics.loss_db_per_meter) else panic("no room")
+  }
+}
