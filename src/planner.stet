@@ -1,4 +1,5 @@
 // Designs a cable for each repeater count, and recommends the one that carries the most data.
+import ./decibels
 import ./feed { Circuit, Efficiency, Feed, Nanowatts, Overhead, Repeater, Supply }
 import ./optics { Chain, Optics, Quality }
 import ./placement
@@ -84,6 +85,17 @@ fn Cable.design(self, layout: Layout) -> Design? {
     megabits_per_second: @optics.megabits_per_second(quality),
     dollars: (@route.length * @dollars_per_km).ceil_div(1000) + repeaters * @dollars_per_repeater,
   }
+}
+
+// Returns the signal's quality after each span. The last is at the receiving shore.
+pub fn Cable.qualities(self, design: Design) -> List<Quality> {
+  var qualities = List<Quality>(), total_gain_db = decibels.from_ratio(0.0)
+  for index, span in design.layout.spans() {
+    total_gain_db = decibels.add(total_gain_db, F64(span) * @optics.loss_db_per_meter)
+    qualities.push(@optics.quality(Chain { spans: index + 1, total_gain_db }, design.light))
+  }
+
+  qualities
 }
 
 table light_limit(is_short_of_power: Bool, is_at_maximum: Bool) -> LightLimit {

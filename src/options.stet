@@ -1,0 +1,117 @@
+// The command line, in the units that planners use. Each range is far wider than real equipment
+// needs, and keeps the exact arithmetic from overflowing.
+import cli
+import ./feed { Supply }
+import ./optics { Channels, FiberPairs, Optics }
+import ./planner { Cable, Dollars }
+import ./route { Meters, Route, Stretch }
+
+type Thousandths = Decimal(3)
+type Hundredths = Decimal(2)
+
+type Length = Thousandths where 0.001 <= it <= 50_000, "has to be from 0.001 to 50000 km"
+type Loss = F64 where 0.0 < it <= 1.0, "has to be above 0 and at most 1 dB/km"
+type Decibels = F64 where 0.0 <= it <= 50.0, "has to be from 0 to 50 dB"
+type Percent = Hundredths where 0.1 <= it <= 100, "has to be from 0.1 to 100 percent"
+type Distortion = F64 where 0.0 <= it <= 1e6, "has to be from 0 to 1000000 per square watt"
+type Kilovolts = Thousandths where 0 <= it <= 1000, "has to be from 0 to 1000 kV"
+type Gigabaud = F64 where 1.0 <= it <= 1000.0, "has to be from 1 to 1000 GBd"
+type Positive = Thousandths where 0.001 <= it <= 100, "has to be from 0.001 to 100"
+type Watts = Thousandths where 0 <= it <= 1000, "has to be from 0 to 1000 W"
+type VoltsPerKm = Thousandths where 0 <= it <= 100, "has to be from 0 to 100 V/km"
+
+// Chooses the repeater positions and the light power that give an undersea cable the most capacity
+// that one shore can power.
+pub data Options {
+  length: Length,                     // the route's length
+  loss: Loss,                         // the fiber's loss
+  noise_figure: Decibels,             // each amplifier's noise figure
+  efficiency: Percent,                // an amplifier's light out for its electricity in
+  distortion: Distortion,             // a span adds this times the cube of a channel's watts
+  max_voltage: Kilovolts,             // the most that one shore may supply
+  avoid: List<KmRange>,               // a stretch where no repeater may lie, ends included
+  fiber_pairs: FiberPairs = 16,       // pairs of fibers, with one fiber for each direction
+  channels: Channels = 120,           // channels in each fiber
+  symbol_rate: Gigabaud = 35.0,       // each channel's symbol rate
+  max_light: Positive = 2,            // the most that an amplifier emits in each channel
+  required_snr: Decibels = 6.0,       // the signal-to-noise ratio that the receivers need
+  coding_gap: Decibels = 3.0,         // how far the receivers fall short of Shannon's limit
+  resistance: Positive = 1,           // the power conductor's resistance
+  max_current: Positive = 1.5,        // the most current that the cable may carry
+  overhead: Watts = 5,                // what a repeater draws apart from making light
+  earth_potential: VoltsPerKm = 0.1,  // the allowance for magnetic storms
+  cable_cost: Dollars = 20_000,       // the cost of a kilometer of laid cable
+  repeater_cost: Dollars = 400_000,   // the cost of a repeater
+}
+  where avoid.all(range => range.stretch.last <= length.units),
+    "a stretch to --avoid goes past the end of the route"
+
+pub Options is cli.Cli {
+  length as "--length KM",
+  loss as "--loss DB/KM",
+  noise_figure as "--noise-figure DB",
+  efficiency as "--efficiency PERCENT",
+  distortion as "--distortion 1/W^2",
+  max_voltage as "--max-voltage KV",
+  avoid as "--avoid KM-KM",
+  symbol_rate as "--symbol-rate GBD",
+  max_light as "--max-light MW",
+  required_snr as "--required-snr DB",
+  coding_gap as "--coding-gap DB",
+  resistance as "--resistance OHMS/KM",
+  max_current as "--max-current AMPS",
+  overhead as "--overhead WATTS",
+  earth_potential as "--earth-potential V/KM",
+  cable_cost as "--cable-cost DOLLARS",
+  repeater_cost as "--repeater-cost DOLLARS"
+}
+
+// A stretch as it's typed, such as 1200-1260.5.
+type KmRange { stretch: Stretch }
+
+pub KmRange is Shown {
+  fn text(self) -> Text {
+    "{Thousandths.units(@stretch.first)}-{Thousandths.units(@stretch.last)}"
+  }
+}
+
+pub KmRange is FromText {
+  misfit = "has to be two distances in km, the lower first, such as 1200-1260.5"
+
+  fn read(text: Str) -> KmRange? {
+    (before, after) = text.cut('-')
+    first = try read_km(before)
+    last = try read_km(try after)
+    if first > last { return none }
+    KmRange { stretch: Stretch { first, last } }
+  }
+}
+
+fn read_km(text: Str) -> Meters? { Meters.of((try Thousandths.read(text)).units) }
+
+pub fn Options.cable(self) -> Cable {
+  Cable {
+    route: Route { length: @length.units, forbidden: @avoid.map(range => range.stretch) },
+    optics: Optics {
+      loss_db_per_meter: @loss / 1000.0,
+      noise_figure_db: @noise_figure,
+      distortion_per_square_watt: @distortion,
+      max_light: @max_light.units * 1000,
+      fiber_pairs: @fiber_pairs,
+      channels: @channels,
+      symbols_per_second: @symbol_rate * 1e9,
+      required_snr_db: @required_snr,
+      coding_gap_db: @coding_gap,
+    },
+    supply: Supply {
+      max_millivolts: @max_voltage.units * 1000,
+      max_milliamps: @max_current.units,
+      milliohms_per_km: @resistance.units,
+      earth_millivolts_per_km: @earth_potential.units,
+    },
+    efficiency: @efficiency.units,
+    overhead_milliwatts: @overhead.units,
+    dollars_per_km: @cable_cost,
+    dollars_per_repeater: @repeater_cost,
+  }
+}

@@ -1,0 +1,31 @@
+test "every option reaches the cable in the right unit" {
+  arguments = "--length 1.001 --loss 0.5 --noise-figure 2 --efficiency 3.25 --distortion 4"
+    + " --max-voltage 5.5 --avoid 0.25-0.5 --fiber-pairs 6 --channels 7 --symbol-rate 8"
+    + " --max-light 0.9 --required-snr 10 --coding-gap 11 --resistance 1.2 --max-current 1.3"
+    + " --overhead 14 --earth-potential 0.15 --cable-cost 16 --repeater-cost 17"
+  cable = cli.parse<Options>("repeaters", arguments.words().list()).cable()
+  expect cable == Cable {
+    route: Route { length: 1001, forbidden: [Stretch { first: 250, last: 500 }] },
+    optics: Optics {
+      loss_db_per_meter: 0.0005,
+      noise_figure_db: 2.0,
+      distortion_per_square_watt: 4.0,
+      max_light: 900_000,
+      fiber_pairs: 6,
+      channels: 7,
+      symbols_per_second: 8e9,
+      required_snr_db: 10.0,
+      coding_gap_db: 11.0,
+    },
+    supply: Supply {
+      max_millivolts: 5_500_000,
+      max_milliamps: 1300,
+      milliohms_per_km: 1200,
+      earth_millivolts_per_km: 150,
+    },
+    efficiency: 325,
+    overhead_milliwatts: 14_000,
+    dollars_per_km: 16,
+    dollars_per_repeater: 17,
+  }
+}

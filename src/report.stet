@@ -1,0 +1,101 @@
+// Words a study for a planner.
+import unicode
+import ./optics
+import ./planner { Cable, Design, LightLimit, Study }
+
+// Returns a design's summary, and then its repeaters' positions.
+pub fn describe(cable: Cable, design: Design) -> Text {
+  repeaters = design.layout.repeaters().with_noun("repeater", "repeaters")
+  "Recommended: {repeaters}\n{summary(cable, design)}\n{span_table(cable, design)}"
+}
+
+fn summary(cable: Cable, design: Design) -> Text {
+  spans = design.layout.spans()
+  shortest = spans.min() else panic("a layout has a span")
+  longest = spans.max() else panic("a layout has a span")
+  quality = design.quality
+  light = "{Millionths.units(design.light)} mW ({db(optics.dbm(design.light))} dBm) per channel"
+  noise = "{db(quality.over_noise_db)} dB over noise"
+  distortion = if quality.over_distortion_db.is_finite() {
+    "{db(quality.over_distortion_db)} dB over distortion"
+  } else {
+    "no distortion"
+  }
+
+  """
+    Capacity  {terabits(design)} Tb/s in each direction
+    Cost      ${millions(design.dollars)} million
+    Spans     {spans.size}, of {km(shortest)} to {km(longest)} km, over {km(cable.route.length)} km
+    Light     {light}, {limit_words(design.light_limit)}
+    Signal    {db(quality.snr_db)} dB ({noise}, {distortion})
+    Margin    {db(quality.margin_db)} dB over the {db(cable.optics.required_snr_db)} dB required
+    Feed      {feed_words(cable, design)}
+
+    """
+}
+
+table limit_words(limit: LightLimit) -> Str {
+  :distortion => "limited by distortion"
+  :amplifier  => "limited by the amplifiers"
+  :voltage    => "limited by the voltage"
+}
+
+fn feed_words(cable: Cable, design: Design) -> Text {
+  if design.layout.repeaters() == 0 { return "none, since there are no repeaters" }
+  feed = design.feed
+  total = "{volts(feed.millivolts())} V at {Thousandths.units(feed.milliamps)} A from one shore"
+  parts = [
+    "conductor {volts(feed.conductor_millivolts)} V",
+    "repeaters {volts(feed.repeater_millivolts)} V",
+    "earth potential {volts(feed.earth_millivolts)} V",
+  ]
+
+  "{total}, of {volts(cable.supply.max_millivolts)} V allowed\n          ({parts.join(", ")})"
+}
+
+// Returns a row for each span, named for the repeater or the shore that it ends at.
+fn span_table(cable: Cable, design: Design) -> Text {
+  var rows: List<List<Text>> = [["Repeater", "Position km", "Span km", "Gain dB", "Margin dB"]]
+  qualities = cable.qualities(design)
+  var position = 0
+  for index, span in design.layout.spans() {
+    position += span
+    rows.push([
+      if index < design.layout.repeaters() { "{index + 1}" } else { "shore" },
+      km(position),
+      km(span),
+      db(F64(span) * cable.optics.loss_db_per_meter),
+      db(qualities[index].margin_db),
+    ])
+  }
+
+  unicode.format_table(rows, [:right; 5])
+}
+
+// Says why a study recommends nothing.
+pub fn shortfall(study: Study) -> Text {
+  nearest = study.designs.max_by(design => design.quality.margin_db)
+    else panic("a cable without repeaters needs no power, so it's always studied")
+  repeaters = nearest.layout.repeaters().with_noun("repeater", "repeaters")
+  gap = "is {db(-nearest.quality.margin_db)} dB short of the required signal"
+  "no design works: the nearest has {repeaters} and {gap}, {shortfall_cause(study, nearest)}"
+}
+
+fn shortfall_cause(study: Study, nearest: Design) -> Text {
+  is_last = nearest.layout.repeaters() == study.designs.size - 1
+  if is_last and study.end == :no_power { return "and one shore can't power another repeater" }
+  if is_last and study.end == :no_room { return "and there's no room for another repeater" }
+  longest = nearest.layout.spans().max() else panic("a layout has a span")
+  "with spans of up to {km(longest)} km and its light {limit_words(nearest.light_limit)}"
+}
+
+type Thousandths = Decimal(3)
+type Millionths = Decimal(6)
+
+fn km(meters: Int) -> Text { "{Thousandths.units(meters)}" }
+fn db(value: F64) -> Text { value.to_fixed(2) }
+fn millions(dollars: Int) -> Text { (F64(dollars) / 1e6).to_fixed(2) }
+fn terabits(design: Design) -> Text { (F64(design.megabits_per_second) / 1e6).to_fixed(2) }
+
+// This rounds up, so that a feed is never shown as lower than it is.
+fn volts(millivolts: Int) -> Int { millivolts.ceil_div(1000) }
