@@ -16,10 +16,13 @@ fn report_error(exit_code: u8, message: Str) -> u8 {
 fn main() -> u8 {
   chosen = cli.read<Options>("repeaters") catch e { return cli.report(e) }
   study = Study.of(chosen.cable())
-  design = study.recommended() else return report_error(1, report.shortfall(study))
-  io.write_stdout(report.describe(study.cable, design)) catch e {
+  recommended = study.recommended()
+  var sections = List<Text>()
+  if recommended is some(design) { sections.push(report.describe(study.cable, design)) }
+  if recommended is not none or chosen.all { sections.push(report.tradeoff(study, chosen.all)) }
+  io.write_stdout(sections.join("\n")) catch e {
     return report_error(3, "the output is incomplete: {e.text()}")
   }
 
-  0
+  if recommended is none { report_error(1, report.shortfall(study)) } else { 0 }
 }

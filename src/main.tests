@@ -46,6 +46,40 @@ test "when no design works, it says what's in the way" with scenarios {
   })
 }
 
+// Returns the lines of the table of cost against capacity, without its heading.
+fn tradeoff_rows(output: Str) -> List<Str> {
+  lines = output.lines()
+  title = lines.find_where(line => line == "Cost against capacity") else panic("no tradeoff")
+  copy lines[title + 2..lines.size - 1]
+}
+
+test "the tradeoff is a sample of the full table, and ends at the recommendation" with scenarios {
+  with_tool(() => {
+    sampled = plan("--length 9000 --max-voltage 15").stdout
+    full = plan("--length 9000 --max-voltage 15 --all").stdout
+    sample_rows = tradeoff_rows(sampled)
+    all_rows = tradeoff_rows(full)
+    for count, row in all_rows { expect row.words().first() == "{count}" }
+    for row in sample_rows {
+      expect all_rows.any(other => other.words().list() == row.words().list())
+      expect not row.ends_with("too weak")
+    }
+
+    expect sample_rows.size == 13 and sample_rows[12].ends_with("recommended")
+    expect sample_rows[12].words().first() == words_of_line(sampled, "Recommended").get(1)
+    expect sample_rows.count(row => row.ends_with("best value")) == 1
+  })
+}
+
+test "--all shows the designs that were tried, even if none works" with scenarios {
+  with_tool(() => {
+    result = plan("--length 9000 --max-voltage 3 --all")
+    rows = tradeoff_rows(result.stdout)
+    expect result.exit_code == 1 and not result.stdout.contains("ecommended")
+    expect rows.size > 1 and rows.all(row => row.ends_with("too weak"))
+  })
+}
+
 test "a mistake in an option is named, and nothing is planned" with scenarios {
   (option, value) = each(
     ("--length", "0"),

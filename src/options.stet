@@ -42,6 +42,7 @@ pub data Options {
   earth_potential: VoltsPerKm = 0.1,  // the allowance for magnetic storms
   cable_cost: Dollars = 20_000,       // the cost of a kilometer of laid cable
   repeater_cost: Dollars = 400_000,   // the cost of a repeater
+  all: Bool,                          // list every repeater count that was tried
 }
   where avoid.all(range => range.stretch.last <= length.units),
     "a stretch to --avoid goes past the end of the route"

@@ -52,6 +52,16 @@ pub data Design {
 
 pub fn Design.has_margin(self) -> Bool { @quality.margin_db >= 0.0 }
 
+fn Design.carries_more_than(self, other: Design) -> Bool {
+  @megabits_per_second > other.megabits_per_second
+}
+
+// Returns none if the design's signal is too weak, or it carries nothing.
+pub fn Design.dollars_per_terabit(self) -> F64? {
+  if not @has_margin() or @megabits_per_second == 0 { return none }
+  F64(@dollars) / F64(@megabits_per_second) * 1e6
+}
+
 // True if the design is for this cable's route, and one shore can power it within the limits.
 pub spec fn Cable.supports(self, design: Design) -> Bool {
   millivolts = design.feed.conductor_millivolts
@@ -148,12 +158,22 @@ pub fn Study.recommended(self) -> read Design? {
   var best: Size? = none
   for count, design in @designs {
     if not design.has_margin() { continue }
-    if best is some(leader) and @designs[leader].megabits_per_second >= design.megabits_per_second {
-      continue
-    }
-
+    if best is some(leader) and not design.carries_more_than(@designs[leader]) { continue }
     best = count
   }
 
   @designs[try best]
+}
+
+// Returns the repeater counts that are worth paying for: each has a strong enough signal, and more
+// capacity than every such design with fewer repeaters. The last is the recommended one.
+pub fn Study.worthwhile_counts(self) -> List<Size> {
+  var counts = List<Size>()
+  for count, design in @designs {
+    if not design.has_margin() { continue }
+    if counts.last() is some(fewer) and not design.carries_more_than(@designs[fewer]) { continue }
+    counts.push(count)
+  }
+
+  counts
 }

@@ -37,6 +37,18 @@ test "nothing is recommended if a stretch is too long for the light to cross" {
   expect Study.of(cable).recommended() is none
 }
 
+test "the worthwhile counts run from the first that works to the recommended one" {
+  study = Study.of(pacific)
+  counts = study.worthwhile_counts()
+  expect counts.first() == study.designs.find_where(design => design.quality.margin_db >= 0.0)
+  expect counts.last() == recommendation(pacific).layout.repeaters()
+  for at in 1..counts.size {
+    fewer = study.designs[counts[at - 1]]
+    more = study.designs[counts[at]]
+    expect fewer.dollars < more.dollars and fewer.megabits_per_second < more.megabits_per_second
+  }
+}
+
 // Returns the signal-to-noise ratio of these spans at a light power, or none if the feed would be
 // over the limit. It follows README.md's formulas in plain watts, and `slack_volts` allows for the
 // rounding of the feed.

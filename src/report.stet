@@ -1,7 +1,7 @@
 // Words a study for a planner.
 import unicode
 import ./optics
-import ./planner { Cable, Design, LightLimit, Study }
+import ./planner { Cable, Design, End, LightLimit, Study }
 
 // Returns a design's summary, and then its repeaters' positions.
 pub fn describe(cable: Cable, design: Design) -> Text {
@@ -72,6 +72,58 @@ fn span_table(cable: Cable, design: Design) -> Text {
   unicode.format_table(rows, [:right; 5])
 }
 
+// Returns the table of cost against capacity. Unless it `lists_all` the counts that were studied,
+// it has a sample of those that are worth paying for.
+pub fn tradeoff(study: Study, lists_all: Bool) -> Text {
+  worthwhile = study.worthwhile_counts()
+  best_value =
+    worthwhile.min_by(count => study.designs[count].dollars_per_terabit() else F64.infinity())
+  var rows: List<List<Text>> = [
+    ["Repeaters", "Light dBm", "Margin dB", "Feed V", "Tb/s", "Cost $M", "$k per Tb/s"],
+  ]
+
+  sample = spread(worthwhile, sample_rows)
+  for count, design in study.designs {
+    if not (lists_all or sample.has(count) or best_value == count) { continue }
+    var row = tradeoff_row(design), remarks = List<Str>()
+    if not design.has_margin() { remarks.push("too weak") }
+    if best_value == count { remarks.push("best value") }
+    if worthwhile.last() == count { remarks.push("recommended") }
+    if not remarks.is_empty() { row.push(remarks.join(", ")) }
+    rows.push(row)
+  }
+
+  most = (study.designs.size - 1).with_noun("repeater", "repeaters")
+  ending = "Tried up to {most}: {end_words(study.end)}."
+  "Cost against capacity\n{unicode.format_table(rows, [:right; 7])}{ending}\n"
+}
+
+const sample_rows = 12
+
+// Returns at most `most` evenly spread counts, including the first and the last.
+fn spread(counts: [Size], most: Int) -> List<Size> {
+  if counts.size <= most { return copy counts }
+  List.filled_by(most, index => counts[index * (counts.size - 1) / (most - 1)])
+}
+
+fn tradeoff_row(design: Design) -> List<Text> {
+  [
+    "{design.layout.repeaters()}",
+    db(optics.dbm(design.light)),
+    db(design.quality.margin_db),
+    "{volts(design.feed.millivolts())}",
+    terabits(design),
+    millions(design.dollars),
+    design.dollars_per_terabit().map(dollars => (dollars / 1000.0).to_fixed(1)) else "-",
+  ]
+}
+
+table end_words(end: End) -> Str {
+  :no_room    => "there's no room for another repeater"
+  :no_power   => "one shore can't power another repeater"
+  :more_noise => "another repeater would add more noise than it saves"
+}
+
 // Says why a study recommends nothing.
 pub fn shortfall(study: Study) -> Text {
   nearest = study.designs.max_by(design => design.quality.margin_db)
@@ -83,8 +135,7 @@ pub fn shortfall(study: Study) -> Text {
 
 fn shortfall_cause(study: Study, nearest: Design) -> Text {
   is_last = nearest.layout.repeaters() == study.designs.size - 1
-  if is_last and study.end == :no_power { return "and one shore can't power another repeater" }
-  if is_last and study.end == :no_room { return "and there's no room for another repeater" }
+  if is_last and study.end != :more_noise { return "and {end_words(study.end)}" }
   longest = nearest.layout.spans().max() else panic("a layout has a span")
   "with spans of up to {km(longest)} km and its light {limit_words(nearest.light_limit)}"
 }

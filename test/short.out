@@ -14,3 +14,11 @@ Repeater  Position km  Span km  Gain dB  Margin dB
        3      179.999   60.000     9.30      23.59
        4      239.999   60.000     9.30      22.34
    shore      300.000   60.001     9.30      21.37
+
+Cost against capacity
+Repeaters  Light dBm  Margin dB  Feed V     Tb/s  Cost $M  $k per Tb/s
+        1       1.46      16.17     500   858.36     6.40          7.5
+        2      -1.67      20.21     500  1037.03     6.80          6.6  best value
+        3      -3.56      20.96     500  1070.37     7.20          6.7
+        4      -4.94      21.37     500  1088.69     7.60          7.0  recommended
+Tried up to 9 repeaters: another repeater would add more noise than it saves.
