@@ -80,6 +80,29 @@ test "--all shows the designs that were tried, even if none works" with scenario
   })
 }
 
+test "--repeaters shows another count, and only calls the best one recommended" with scenarios {
+  with_tool(() => {
+    short = "--length 300 --max-voltage 0.5 --avoid 120-170.5"
+    expect plan("{short} --repeaters 4") == plan(short)
+
+    fewer = plan("{short} --repeaters 1")
+    expect fewer.exit_code == 0 and fewer.stdout.starts_with("Workable: 1 repeater\n")
+    expect fewer.stdout.contains("Spans     2, of 129.499 to 170.501 km")
+
+    weak = plan("{short} --repeaters 0")
+    expect weak.exit_code == 1 and weak.stdout.starts_with("Too weak: 0 repeaters\n")
+    expect weak.stderr == "repeaters: this design is 0.53 dB short of the required signal\n"
+  })
+}
+
+test "--repeaters never shows a design that one shore can't feed" with scenarios {
+  with_tool(() => {
+    reason = "Tried up to 0 repeaters: one shore can't power another repeater."
+    expect plan("--length 1000 --max-voltage 0.1 --repeaters 1")
+      == refusal(1, "no such design. {reason}")
+  })
+}
+
 test "a mistake in an option is named, and nothing is planned" with scenarios {
   (option, value) = each(
     ("--length", "0"),
@@ -91,6 +114,7 @@ test "a mistake in an option is named, and nothing is planned" with scenarios {
     ("--efficiency", "100.01"),
     ("--distortion", "-1"),
     ("--max-voltage", "-1"),
+    ("--repeaters", "-1"),
     ("--avoid", "30"),
     ("--avoid", "30-20"),
     ("--avoid", "-5-20"),

@@ -16,6 +16,7 @@ type Percent = Hundredths where 0.1 <= it <= 100, "has to be from 0.1 to 100 per
 type Distortion = F64 where 0.0 <= it <= 1e6, "has to be from 0 to 1000000 per square watt"
 type Kilovolts = Thousandths where 0 <= it <= 1000, "has to be from 0 to 1000 kV"
 type Gigabaud = F64 where 1.0 <= it <= 1000.0, "has to be from 1 to 1000 GBd"
+type Count = Int where it >= 0, "can't be negative"
 type Positive = Thousandths where 0.001 <= it <= 100, "has to be from 0.001 to 100"
 type Watts = Thousandths where 0 <= it <= 1000, "has to be from 0 to 1000 W"
 type VoltsPerKm = Thousandths where 0 <= it <= 100, "has to be from 0 to 100 V/km"
@@ -42,6 +43,7 @@ pub data Options {
   earth_potential: VoltsPerKm = 0.1,  // the allowance for magnetic storms
   cable_cost: Dollars = 20_000,       // the cost of a kilometer of laid cable
   repeater_cost: Dollars = 400_000,   // the cost of a repeater
+  repeaters: Count?,                  // show the design with this many repeaters
   all: Bool,                          // list every repeater count that was tried
 }
   where avoid.all(range => range.stretch.last <= length.units),

@@ -3,10 +3,40 @@ import unicode
 import ./optics
 import ./planner { Cable, Design, End, LightLimit, Study }
 
+// What to print, and the reason if the design that was asked for doesn't exist or doesn't work.
+pub data Report { text: Text, problem: Text? }
+
+// Reports on the design with `count` repeaters, or if that's none, on the recommended one.
+pub fn Report.of(study: Study, count: Int?, lists_all: Bool) -> Report {
+  shown: Design? = if count is some(wanted) {
+    study.designs.get(wanted)
+  } else {
+    study.recommended()
+  }
+
+  design = shown else return Report {
+    text: if lists_all { tradeoff(study, lists_all) } else { "" },
+    problem: if count is none { shortfall(study) } else { "no such design. {extent(study)}" },
+  }
+
+  var text = describe(study, design)
+  if lists_all or study.recommended() is not none { text.add("\n{tradeoff(study, lists_all)}") }
+  Report { text, problem: if design.has_margin() { none } else { "this design {gap(design)}" } }
+}
+
 // Returns a design's summary, and then its repeaters' positions.
-pub fn describe(cable: Cable, design: Design) -> Text {
-  repeaters = design.layout.repeaters().with_noun("repeater", "repeaters")
-  "Recommended: {repeaters}\n{summary(cable, design)}\n{span_table(cable, design)}"
+fn describe(study: Study, design: Design) -> Text {
+  count = design.layout.repeaters()
+  verdict = if study.recommended().map(best => best.layout.repeaters()) == count {
+    "Recommended"
+  } else if design.has_margin() {
+    "Workable"
+  } else {
+    "Too weak"
+  }
+
+  title = "{verdict}: {repeaters(count)}"
+  "{title}\n{summary(study.cable, design)}\n{span_table(study.cable, design)}"
 }
 
 fn summary(cable: Cable, design: Design) -> Text {
@@ -74,7 +104,7 @@ fn span_table(cable: Cable, design: Design) -> Text {
 
 // Returns the table of cost against capacity. Unless it `lists_all` the counts that were studied,
 // it has a sample of those that are worth paying for.
-pub fn tradeoff(study: Study, lists_all: Bool) -> Text {
+fn tradeoff(study: Study, lists_all: Bool) -> Text {
   worthwhile = study.worthwhile_counts()
   best_value =
     worthwhile.min_by(count => study.designs[count].dollars_per_terabit() else F64.infinity())
@@ -93,9 +123,7 @@ pub fn tradeoff(study: Study, lists_all: Bool) -> Text {
     rows.push(row)
   }
 
-  most = (study.designs.size - 1).with_noun("repeater", "repeaters")
-  ending = "Tried up to {most}: {end_words(study.end)}."
-  "Cost against capacity\n{unicode.format_table(rows, [:right; 7])}{ending}\n"
+  "Cost against capacity\n{unicode.format_table(rows, [:right; 7])}{extent(study)}\n"
 }
 
 const sample_rows = 12
@@ -118,6 +146,10 @@ fn tradeoff_row(design: Design) -> List<Text> {
   ]
 }
 
+fn extent(study: Study) -> Text {
+  "Tried up to {repeaters(study.designs.size - 1)}: {end_words(study.end)}."
+}
+
 table end_words(end: End) -> Str {
   :no_room    => "there's no room for another repeater"
   :no_power   => "one shore can't power another repeater"
@@ -125,12 +157,15 @@ table end_words(end: End) -> Str {
 }
 
 // Says why a study recommends nothing.
-pub fn shortfall(study: Study) -> Text {
+fn shortfall(study: Study) -> Text {
   nearest = study.designs.max_by(design => design.quality.margin_db)
     else panic("a cable without repeaters needs no power, so it's always studied")
-  repeaters = nearest.layout.repeaters().with_noun("repeater", "repeaters")
-  gap = "is {db(-nearest.quality.margin_db)} dB short of the required signal"
-  "no design works: the nearest has {repeaters} and {gap}, {shortfall_cause(study, nearest)}"
+  count = repeaters(nearest.layout.repeaters())
+  "no design works: the nearest has {count} and {gap(nearest)}, {shortfall_cause(study, nearest)}"
+}
+
+fn gap(design: Design) -> Text {
+  "is {db(-design.quality.margin_db)} dB short of the required signal"
 }
 
 fn shortfall_cause(study: Study, nearest: Design) -> Text {
@@ -143,6 +178,7 @@ fn shortfall_cause(study: Study, nearest: Design) -> Text {
 type Thousandths = Decimal(3)
 type Millionths = Decimal(6)
 
+fn repeaters(count: Int) -> Text { count.with_noun("repeater", "repeaters") }
 fn km(meters: Int) -> Text { "{Thousandths.units(meters)}" }
 fn db(value: F64) -> Text { value.to_fixed(2) }
 fn millions(dollars: Int) -> Text { (F64(dollars) / 1e6).to_fixed(2) }
