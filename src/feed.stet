@@ -98,19 +98,6 @@ proof fn drops_cover_the_power(circuit: Circuit, light: Int, microwatts_each: In
   require for_light * circuit.repeater.efficiency >= circuit.repeater.signals * light * 10
 
   claim circuit.is_powered(light, millivolts, current)
-
-  spec overhead = count * circuit.repeater.overhead_milliwatts * 1_000_000_000
-  spec left =
-    millivolts * current * 1_000_000 - conductor * current - earth * current * 1000 - overhead
-  scale(feed.conductor_millivolts * 1_000_000, conductor, current)
-  scale(feed.earth_millivolts * 1000, earth, current)
-  scale(for_light * circuit.repeater.efficiency, circuit.repeater.signals * light * 10, count)
-  scale(left, count * for_light * 1_000_000, circuit.repeater.efficiency)
-}
-
-proof fn scale(more: Int, less: Int, factor: Int) {
-  require more >= less, factor >= 0
-  claim more * factor >= less * factor
 }
 
 // More current drops more voltage in the conductor and less in the repeaters. The sum is least when
