@@ -19,3 +19,20 @@ owner should confirm these choices, since each changes the answer.
 3. A recommended design stays within the voltage limit when it's fed from one shore alone.
 4. A recommended design's signal is strong enough for the receivers.
 5. No other repeater count, placement or light power carries more data within those rules.
+
+## Other rules that a user would notice
+- A repeater may lie one meter from a stretch, a shore or another repeater, and no nearer.
+- Stretches may overlap and come in any order. One that goes past the route's end is refused.
+- A distance that's finer than a meter is refused, and not rounded. So is any voltage, current,
+  resistance, power or efficiency with more decimal places than its option takes.
+- Each number has a range that's far wider than real equipment needs, such as 50,000 km of route.
+- Cost doesn't affect the recommendation. If two counts have the same capacity in whole Mb/s, the
+  lower one is recommended.
+- Counts are tried from none upward, until another repeater has no room, can't be powered or would
+  raise the noise. `--repeaters` refuses a count beyond that.
+- A cable without repeaters needs no feed. Amplifiers on shore don't draw on the feed.
+- Margins are for light that travels from the first shore. The other direction ends with the same.
+- Printed voltages are each rounded up, so the parts may add up to 2 V more than the total.
+- The tradeoff lists up to 12 of the counts that work and beat every lower count, and the one that
+  costs least per Tb/s.
+- `--repeaters` still prints a design whose signal is too weak, says so, and exits with 1.
