@@ -14,6 +14,13 @@ fn report_error(exit_code: u8, message: Str) -> u8 {
 }
 
 fn main() -> u8 {
+  // What's printed is the report on the cable that the command line describes.
+  claim before io.write_stdout(text) {
+    any cli.read<Options>(_, _, _, _, _) returned entered {
+      text == Report.of(Study.of(entered.cable()), entered.repeaters, entered.all).text.bytes
+    }
+  }
+
   chosen = cli.read<Options>("repeaters") catch e { return cli.report(e) }
   study = Study.of(chosen.cable())
   answer = Report.of(study, chosen.repeaters, chosen.all)

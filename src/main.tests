@@ -30,6 +30,14 @@ test "a cable without repeaters has one span and no feed" with scenarios {
   })
 }
 
+test "a stretch of one point keeps a repeater off that point" with scenarios {
+  with_tool(() => {
+    middle = "--length 100 --max-voltage 15 --repeaters 1"
+    expect words_of_line(plan(middle).stdout, "       1 ").get(1) == "50.000"
+    expect words_of_line(plan("{middle} --avoid 50-50").stdout, "       1 ").get(1) == "49.999"
+  })
+}
+
 test "when no design works, it says what's in the way" with scenarios {
   with_tool(() => {
     nearest = "no design works: the nearest has"

@@ -3,7 +3,7 @@
 import cli
 import ./feed { Supply }
 import ./optics { Channels, FiberPairs, Optics }
-import ./planner { Cable, Dollars }
+import ./planner { Cable, Dollars, Study }
 import ./route { Meters, Route, Stretch }
 
 type Thousandths = Decimal(3)
@@ -93,6 +93,21 @@ pub KmRange is FromText {
 fn read_km(text: Str) -> Meters? { Meters.of((try Thousandths.read(text)).units) }
 
 pub fn Options.cable(self) -> Cable {
+  // The route is as long as was asked, and has every stretch to avoid and no other.
+  claim result.route.length == @length.units and result.route.forbidden.size == @avoid.size
+  claim every i, range in @avoid { result.route.forbidden[i] == range.stretch }
+
+  // The feed is worked out for the limits and the equipment that were entered.
+  claim result.supply.max_millivolts == @max_voltage.units * 1000
+    and result.supply.max_milliamps == @max_current.units
+    and result.supply.milliohms_per_km == @resistance.units
+    and result.supply.earth_millivolts_per_km == @earth_potential.units
+  claim result.optics.fiber_pairs == @fiber_pairs
+    and result.optics.channels == @channels
+    and result.efficiency == @efficiency.units
+    and result.overhead_milliwatts == @overhead.units
+  claim identical(result.optics.required_snr_db, @required_snr)
+
   Cable {
     route: Route { length: @length.units, forbidden: @avoid.map(range => range.stretch) },
     optics: Optics {
@@ -116,5 +131,20 @@ pub fn Options.cable(self) -> Cable {
     overhead_milliwatts: @overhead.units,
     dollars_per_km: @cable_cost,
     dollars_per_repeater: @repeater_cost,
+  }
+}
+
+// What the spec promises of a recommendation, in terms of the options that were entered.
+pub proof fn recommendation_obeys_the_options(options: Options) {
+  claim if Study.of(options.cable()) returns study and study.recommended() is some(design) {
+    feed = design.feed
+    millivolts = feed.conductor_millivolts + feed.repeater_millivolts + feed.earth_millivolts
+    design.layout.spans().sum() == options.length.units
+      and millivolts <= options.max_voltage.units * 1000
+      and every position in design.layout.positions {
+        every range in options.avoid {
+          position < range.stretch.first or position > range.stretch.last
+        }
+      }
   }
 }

@@ -29,3 +29,27 @@ test "every option reaches the cable in the right unit" {
     dollars_per_repeater: 17,
   }
 }
+
+const equipment = "--loss 0.2 --noise-figure 5 --efficiency 3 --distortion 300 --max-voltage 15"
+
+fn route_of(arguments: Str) -> Route {
+  words = "{equipment} {arguments}"
+  cli.parse<Options>("repeaters", words.words().list()).cable().route
+}
+
+test "a stretch reaches the route even if it's one point, a repeat or at a shore" {
+  route = route_of("--length 100 --avoid 50-50 --avoid 99.999-100 --avoid 0-0 --avoid 50-50")
+  expect route.forbidden.map(stretch => (stretch.first, stretch.last))
+    == [(50_000, 50_000), (99_999, 100_000), (0, 0), (50_000, 50_000)]
+}
+
+fn typed_km(meters: Meters) -> Text { "{meters / 1000}.{(meters % 1000).zero_pad(3)}" }
+
+test "any stretches that are typed reach the route, to the meter" (stretches: List<Stretch>) {
+  avoid = stretches.map(stretch => "--avoid {typed_km(stretch.first)}-{typed_km(stretch.last)}")
+  expect route_of("--length 50000 {avoid.join(" ")}").forbidden == stretches
+}
+
+test "a stretch reads back as it's shown" (range: KmRange) {
+  expect KmRange.read(range.text()) == range
+}
