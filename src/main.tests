@@ -54,6 +54,17 @@ test "when no design works, it says what's in the way" with scenarios {
   })
 }
 
+test "a hundredth of a dB to spare is enough, and a hundredth short isn't" with scenarios {
+  with_tool(() => {
+    short = "--length 300 --max-voltage 0.5 --avoid 120-170.5"
+    enough = plan("{short} --required-snr 27.36")
+    expect enough.exit_code == 0 and enough.stdout.contains("Margin    0.01 dB over")
+
+    weak = plan("{short} --required-snr 27.38")
+    expect weak.exit_code == 1 and weak.stdout == "" and weak.stderr.contains(" is 0.01 dB short")
+  })
+}
+
 // Returns the lines of the table of cost against capacity, without its heading.
 fn tradeoff_rows(output: Str) -> List<Str> {
   lines = output.lines()

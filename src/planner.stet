@@ -144,15 +144,39 @@ pub fn Study.of(cable: Cable) -> Study {
   }
 }
 
+// True if the design with `count` repeaters has a margin that isn't negative. Claims use this and
+// not `has_margin`, so that a slip in that can't change them too.
+pub spec fn Study.works(self, count: Int) -> Bool {
+  0 <= count < @designs.size and @designs[count].quality.margin_db >= 0.0
+}
+
+// True if the design with `count` repeaters works, and carries more than every one with fewer that
+// does.
+pub spec fn Study.beats_fewer(self, count: Int) -> Bool {
+  @works(count) and every fewer in 0..count {
+    if @works(fewer) {
+      @designs[fewer].megabits_per_second < @designs[count].megabits_per_second
+    }
+  }
+}
+
+// True if that design beats those with fewer repeaters, and no other that works carries more.
+pub spec fn Study.is_best(self, count: Int) -> Bool {
+  @beats_fewer(count) and every other in 0..@designs.size {
+    if @works(other) {
+      @designs[other].megabits_per_second <= @designs[count].megabits_per_second
+    }
+  }
+}
+
 // Returns the design with the most capacity among those whose signal is strong enough. In a tie, it
 // has the fewest repeaters.
 pub fn Study.recommended(self) -> read Design? {
-  claim (result is none) == @designs.all(design => not design.has_margin())
+  claim (result is none) == every count in 0..@designs.size { not @works(count) }
   claim if result is some(chosen) { @cable.supports(chosen) and chosen.quality.margin_db >= 0.0 }
   claim if result is some(chosen) {
-    every other in @designs {
-      if other.has_margin() { other.megabits_per_second <= chosen.megabits_per_second }
-    }
+    count = chosen.layout.positions.size
+    @is_best(count) and identical(chosen, @designs[count])
   }
 
   var best: Size? = none
@@ -168,8 +192,24 @@ pub fn Study.recommended(self) -> read Design? {
 // Returns the repeater counts that are worth paying for: each has a strong enough signal, and more
 // capacity than every such design with fewer repeaters. The last is the recommended one.
 pub fn Study.worthwhile_counts(self) -> List<Size> {
+  claim every count in result { @beats_fewer(count) }
+  claim every count in 0..@designs.size {
+    if @beats_fewer(count) { result.has(count) }
+  }
+
+  claim every i in 1..result.size { result[i - 1] < result[i] }
+  claim if result.last() is some(count) { @is_best(count) }
+
   var counts = List<Size>()
   for count, design in @designs {
+    invariant every listed in counts { listed < count and @beats_fewer(listed) }
+    invariant every fewer in 0..count {
+      if @works(fewer) {
+        counts.last() is some(leader)
+          and @designs[fewer].megabits_per_second <= @designs[leader].megabits_per_second
+      }
+    }
+
     if not design.has_margin() { continue }
     if counts.last() is some(fewer) and not design.carries_more_than(@designs[fewer]) { continue }
     counts.push(count)

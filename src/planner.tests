@@ -49,6 +49,32 @@ test "the worthwhile counts run from the first that works to the recommended one
   }
 }
 
+test "a margin of exactly nothing is enough, and any less isn't" {
+  best = recommendation(pacific)
+  var cable = pacific
+  cable.optics.required_snr_db = best.quality.snr_db
+  expect recommendation(cable).layout == best.layout
+  expect recommendation(cable).quality.margin_db == 0.0
+
+  cable.optics.required_snr_db += 1e-9
+  expect Study.of(cable).recommended() is none
+}
+
+test "of counts that tie in capacity, the lowest is recommended" {
+  // One slow channel with a wide coding gap carries so little that many counts round to the same.
+  var cable = pacific
+  cable.optics.fiber_pairs = 1
+  cable.optics.channels = 1
+  cable.optics.symbols_per_second = 1e9
+  cable.optics.coding_gap_db = 50.0
+  study = Study.of(cable)
+  most = study.designs.map(design => design.megabits_per_second).max()
+  tied = study.designs.filter(design => design.megabits_per_second == most)
+  expect tied.size > 1 and tied.all(design => design.quality.margin_db >= 0.0)
+  expect recommendation(cable).layout == tied[0].layout
+  expect study.worthwhile_counts().last() == tied[0].layout.repeaters()
+}
+
 // Returns the signal-to-noise ratio of these spans at a light power, or none if the feed would be
 // over the limit. It follows README.md's formulas in plain watts, and `slack_volts` allows for the
 // rounding of the feed.

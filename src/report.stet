@@ -8,6 +8,12 @@ pub data Report { text: Text, problem: Text? }
 
 // Reports on the design with `count` repeaters, or if that's none, on the recommended one.
 pub fn Report.of(study: Study, count: Int?, lists_all: Bool) -> Report {
+  // There's a problem just when the count that was asked for doesn't work, or else when none does.
+  claim (result.problem is none) == match count {
+    some(wanted) => study.works(wanted)
+    none => any tried in 0..study.designs.size { study.works(tried) }
+  }
+
   shown: Design? = if count is some(wanted) {
     study.designs.get(wanted)
   } else {
