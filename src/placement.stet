@@ -9,7 +9,7 @@
 //   it, ends included. That tells which repeater could be at each pin.
 // - Each added repeater saves no more gain than the one before it did.
 import ./decibels
-import ./route { Layout, Meters, Stretch }
+import ./route { Layout, Meters, Stretch, is_clear, max_length }
 
 // Returns the sum of the gains of all the amplifiers, including the one on the receiving shore.
 pub fn total_gain_db(layout: Layout, loss_db_per_meter: F64) -> F64 {
@@ -21,27 +21,37 @@ pub fn total_gain_db(layout: Layout, loss_db_per_meter: F64) -> F64 {
 // Given the best layout for some count, returns the best one with one more repeater, or none if
 // the route has no room for it.
 pub fn add_repeater(best: Layout, loss_db_per_meter: F64) -> Layout? {
+  // The search always passes the two checks at the end, so it never puts a repeater in a stretch.
+  claim never panics
+  claim terminates
   claim if result is some(layout) { layout.route == best.route }
   claim if result is some(layout) { layout.positions.size == best.positions.size + 1 }
 
   stretches = merged(best.route.forbidden)
   pins = possible_pins(best, stretches)
   path = try quietest_path(pins, stretches, loss_db_per_meter)
-
-  var positions = List<Meters>()
-  for run in path {
-    for step in 1..=run.spans { positions.push(run.position(step)) }
-  }
-
-  _ = positions.pop()  // The last run ends on the far shore.
+  positions = repeater_positions(path, stretches)
   if positions.size != best.repeaters() + 1 { panic("the pins count one more repeater") }
   Layout.checked(best.route, positions) else panic("the search only uses allowed positions")
 }
 
-// Returns stretches that forbid the same positions, in order, with a free meter between any two.
+// Returns stretches that forbid the same positions, and are apart.
 fn merged(stretches: [Stretch]) -> List<Stretch> {
+  claim are_apart(result)
+  claim every position: Int { is_clear(result, position) == is_clear(stretches, position) }
+
+  sorted = stretches.sorted_by(each_one => each_one.first)
   var joined = List<Stretch>()
-  for stretch in stretches.sorted_by(each_one => each_one.first) {
+  for at, stretch in sorted {
+    invariant are_apart(joined)
+    invariant if joined.last() is some(latest) {
+      every i in at..sorted.size { latest.first <= sorted[i].first }
+    }
+
+    invariant every position: Int {
+      is_clear(joined, position) == is_clear(sorted[..at], position)
+    }
+
     if edit joined.last() is some(previous) and stretch.first <= previous.last + 1 {
       previous.last = max(previous.last, stretch.last)
     } else {
@@ -53,19 +63,36 @@ fn merged(stretches: [Stretch]) -> List<Stretch> {
 }
 
 // A shore, or a repeater that's right beside a stretch, and how many spans come before it.
-data Pin { spans_before: Int, position: Int }
+data Pin { spans_before: Size, position: Meters }
 
 // Returns the pins that a layout with one more repeater may use, in order from shore to shore.
 fn possible_pins(best: Layout, stretches: [Stretch]) -> List<Pin> {
+  proved require are_apart(stretches)
+  claim result.size >= 2 and result[0] == Pin { spans_before: 0, position: 0 }
+  claim result[result.size - 1].spans_before == best.positions.size + 2
+    and result[result.size - 1].position == best.route.length
+  claim every pin in result[1..result.size - 1] {
+    0 < pin.position < best.route.length and is_clear(stretches, pin.position)
+  }
+
   length = best.route.length
   var edges = List<Int>()
-  for stretch in stretches { edges.extend([stretch.first - 1, stretch.last + 1]) }
+  for stretch in stretches {
+    invariant every edge in edges { is_clear(stretches, edge) }
+
+    edges.extend([stretch.first - 1, stretch.last + 1])
+  }
+
   edges.retain(edge => 0 < edge < length)
   edges.dedup()
 
   var pins: List<Pin> = [Pin { spans_before: 0, position: 0 }], start = 0
   for index, span in best.spans() {
+    invariant pins.size >= 1 and every pin in pins[1..] { edges.has(pin.position) }
+
     for edge in edges[edges.partition_point(edge => edge < start)..] {
+      invariant pins.size >= 1 and every pin in pins[1..] { edges.has(pin.position) }
+
       if edge > start + span { break }
       pins.push(Pin { spans_before: index + 1, position: edge })
     }
@@ -79,10 +106,13 @@ fn possible_pins(best: Layout, stretches: [Stretch]) -> List<Pin> {
 
 // The spans between two pins. They're as even as whole meters allow: the last `long_spans` of them
 // are a meter longer than the others.
-data Run { start: Int, spans: Int, short_length: Int, long_spans: Int }
+data Run { start: Meters, spans: Meters, short_length: Meters, long_spans: Meters }
+  where short_length >= 1 and long_spans < spans
 
 // Returns none if the pins don't leave a meter for each span.
 fn Run.between(first: Pin, last: Pin) -> Run? {
+  claim if result is some(run) { run.joins(first, last) }
+
   spans = last.spans_before - first.spans_before
   length = last.position - first.position
   if not 1 <= spans <= length { return none }
@@ -90,7 +120,7 @@ fn Run.between(first: Pin, last: Pin) -> Run? {
 }
 
 // Returns where the first `step` spans end.
-fn Run.position(self, step: Int) -> Int {
+fn Run.position(self, step: Meters) -> Int {
   @start + step * @short_length + max(step - (@spans - @long_spans), 0)
 }
 
@@ -100,8 +130,10 @@ fn Run.gain_db(self, loss_db_per_meter: F64) -> F64 {
   F64(@short_length) * loss_db_per_meter + decibels.from_ratio(as_short_spans)
 }
 
-// The stretches have to be merged.
 fn Run.avoids(self, stretches: [Stretch]) -> Bool {
+  proved require are_apart(stretches)
+  claim result == @is_clear_of(stretches)
+
   for step in 1..@spans {
     position = @position(step)
     next = stretches.partition_point(stretch => stretch.last < position)
@@ -117,8 +149,22 @@ data Arrival { gain_db: F64, run: Run, previous: Size }
 
 // Returns the runs from the first pin to the last that have the least total gain.
 fn quietest_path(pins: [Pin], stretches: [Stretch], loss_db_per_meter: F64) -> List<Run>? {
+  proved require are_apart(stretches) and pins.size >= 2
+  proved require every i in 1..pins.size - 1 { is_clear(stretches, pins[i].position) }
+  claim if result is some(runs) {
+    runs.size >= 1
+      and is_path(runs, stretches)
+      and runs[0].start == pins[0].position
+      and runs[runs.size - 1].end() == pins[pins.size - 1].position
+      and runs.sum(run => run.spans) == pins[pins.size - 1].spans_before - pins[0].spans_before
+  }
+
   var arrivals = List.filled<Arrival?>(pins.size, none)
   for previous, pin in pins {
+    invariant arrivals.size == pins.size and every at, known in arrivals {
+      if known is some(arrival) { arrival.reaches(at, pins, stretches) }
+    }
+
     gain_before = if previous == 0 {
       decibels.from_ratio(0.0)
     } else {
@@ -126,6 +172,10 @@ fn quietest_path(pins: [Pin], stretches: [Stretch], loss_db_per_meter: F64) -> L
     }
 
     for next in previous + 1..pins.size {
+      invariant arrivals.size == pins.size and every at, known in arrivals {
+        if known is some(arrival) { arrival.reaches(at, pins, stretches) }
+      }
+
       run = Run.between(pin, pins[next]) else continue
       gain_db = decibels.add(gain_before, run.gain_db(loss_db_per_meter))
       if arrivals[next] is some(known) and known.gain_db <= gain_db { continue }
@@ -135,10 +185,101 @@ fn quietest_path(pins: [Pin], stretches: [Stretch], loss_db_per_meter: F64) -> L
 
   var path = List<Run>(), at = pins.size - 1
   while at > 0 {
+    invariant 0 <= at < pins.size and path.is_empty() == (at == pins.size - 1)
+    invariant every run in path { run.is_clear_of(stretches) }
+    invariant every i in 1..path.size {
+      path[i].end() == path[i - 1].start and is_clear(stretches, path[i - 1].start)
+    }
+
+    invariant if path.size > 0 {
+      path[0].end() == pins[pins.size - 1].position
+        and path[path.size - 1].start == pins[at].position
+    }
+
+    invariant path.sum(run => run.spans) == pins[pins.size - 1].spans_before - pins[at].spans_before
+
     arrival = try arrivals[at]
     path.push(arrival.run)
     at = arrival.previous
   }
 
   path.reversed()
+}
+
+// Returns the positions of a path's repeaters, which are at its pins and between them. Only the
+// claims use `stretches`.
+fn repeater_positions(path: [Run], stretches: [Stretch]) -> List<Meters> {
+  proved require path.size >= 1 and is_path(path, stretches)
+  proved require every run in path { run.end() <= max_length }
+  claim never panics
+  claim result.size == path.sum(run => run.spans) - 1
+  claim every i in 1..result.size { result[i - 1] < result[i] }
+  claim every position in result {
+    0 < position < path[path.size - 1].end() and is_clear(stretches, position)
+  }
+
+  var positions = List<Meters>()
+  for index, run in path {
+    invariant positions.size == max(path[..index].sum(done => done.spans) - 1, 0)
+    invariant every i in 1..positions.size { positions[i - 1] < positions[i] }
+    invariant every position in positions {
+      index > 0 and 0 < position < path[index - 1].end() and is_clear(stretches, position)
+    }
+
+    if index > 0 { positions.push(run.start) }
+    for step in 1..run.spans {
+      invariant positions.size == path[..index].sum(done => done.spans) + step - 1
+      invariant every i in 1..positions.size { positions[i - 1] < positions[i] }
+      invariant every position in positions {
+        0 < position <= run.span_end(step - 1) and is_clear(stretches, position)
+      }
+
+      positions.push(run.position(step))
+    }
+  }
+
+  positions
+}
+
+// The rest are the terms that the claims above use.
+
+// True if the stretches are in order, with a free meter between any two.
+spec fn are_apart(stretches: [Stretch]) -> Bool {
+  every j in 0..stretches.size {
+    every i in 0..j { stretches[i].last + 1 < stretches[j].first }
+  }
+}
+
+spec fn Run.end(self) -> Int { @start + @spans * @short_length + @long_spans }
+
+// Where the first `step` spans end.
+spec fn Run.span_end(self, step: Int) -> Int {
+  @start + step * @short_length + max(step - (@spans - @long_spans), 0)
+}
+
+// True if no repeater between the run's two pins is in a stretch.
+spec fn Run.is_clear_of(self, stretches: [Stretch]) -> Bool {
+  every step in 1..@spans { is_clear(stretches, @span_end(step)) }
+}
+
+spec fn Run.joins(self, first: Pin, last: Pin) -> Bool {
+  @start == first.position
+    and @end() == last.position
+    and @spans == last.spans_before - first.spans_before
+}
+
+// True if each run starts where the one before it ends, and no repeater in or between the runs is
+// in a stretch.
+spec fn is_path(runs: [Run], stretches: [Stretch]) -> Bool {
+  (every run in runs { run.is_clear_of(stretches) }) and every i in 1..runs.size {
+    runs[i - 1].end() == runs[i].start and is_clear(stretches, runs[i].start)
+  }
+}
+
+// True if the arrival's run leads to the pin at index `at` from an earlier one, clear of the
+// stretches.
+spec fn Arrival.reaches(self, at: Int, pins: [Pin], stretches: [Stretch]) -> Bool {
+  @previous < at < pins.size
+    and @run.joins(pins[@previous], pins[at])
+    and @run.is_clear_of(stretches)
 }

@@ -8,6 +8,11 @@ pub type Meters = Int where 0 <= it <= max_length
 // A part of the route where no repeater may lie. It includes both of its ends.
 pub data Stretch { first: Meters, last: Meters } where first <= last
 
+// True if the position is in none of the stretches.
+pub spec fn is_clear(stretches: [Stretch], position: Int) -> Bool {
+  every stretch in stretches { position < stretch.first or position > stretch.last }
+}
+
 // The stretches may overlap, and be in any order.
 pub data Route { length: Meters, forbidden: List<Stretch> } where length >= 1
 
@@ -28,8 +33,17 @@ pub type Layout { pub readonly route: Route, pub readonly positions: List<Meters
 
 pub fn Layout.without_repeaters(take route: Route) -> Layout { Layout { route, positions: [] } }
 
+// True if the positions are in order, at sea and clear of the route's stretches.
+pub spec fn is_layout(route: Route, positions: [Meters]) -> Bool {
+  (every i in 1..positions.size { positions[i - 1] < positions[i] })
+    and every position in positions {
+      0 < position < route.length and is_clear(route.forbidden, position)
+    }
+}
+
 // Returns none if the positions are out of order, or the route doesn't allow one of them.
 pub fn Layout.checked(take route: Route, take positions: List<Meters>) -> Layout? {
+  claim (result is not none) == is_layout(old route, old positions)
   claim if result is some(layout) {
     layout.route == old route and layout.positions == old positions
   }
