@@ -1,5 +1,7 @@
 // The electrical feed. One shore drives a direct current through the cable and every repeater in
 // series, and it returns through the sea. The arithmetic is exact, and rounds every need upward.
+part feed_proofs
+
 import ./route { Meters }
 
 pub type Millivolts = Int where 0 <= it <= 1_000_000_000
@@ -44,16 +46,27 @@ pub fn Feed.millivolts(self) -> Int {
 }
 
 // True if this voltage and current, from one shore, cover the conductor's heat, the earth potential
-// and every repeater. It balances power in picowatts, with no rounding.
-pub spec fn Circuit.is_powered(self, light: Int, millivolts: Int, milliamps: Int) -> Bool {
+// and every repeater, with `spare` microwatts left for each. It balances power in picowatts, with
+// no rounding.
+pub spec fn Circuit.has_spare(
+  self,
+  light: Int,
+  millivolts: Int,
+  milliamps: Int,
+  spare: Int,
+) -> Bool {
   supplied = millivolts * milliamps * 1_000_000
   heat = milliamps * milliamps * @supply.milliohms_per_km * @length
   earth = milliamps * @supply.earth_millivolts_per_km * @length * 1000
-  overhead = @repeaters * @repeater.overhead_milliwatts * 1_000_000_000
+  overhead = @repeaters * (@repeater.overhead_milliwatts * 1000 + spare) * 1_000_000
   emitted = @repeaters * @repeater.signals * light * 1000
   @repeaters == 0
     or (milliamps >= 1
       and (supplied - heat - earth - overhead) * @repeater.efficiency >= emitted * 10_000)
+}
+
+pub spec fn Circuit.is_powered(self, light: Int, millivolts: Int, milliamps: Int) -> Bool {
+  @has_spare(light, millivolts, milliamps, 0)
 }
 
 // Returns the electrical power that a repeater draws to emit `light` in each signal.
@@ -65,6 +78,13 @@ pub fn Repeater.microwatts(self, light: Nanowatts) -> Int {
 pub fn Circuit.feed(self, light: Nanowatts) -> Feed {
   claim @is_powered(light, result.millivolts(), result.milliamps)
   claim 0 <= result.milliamps <= @supply.max_milliamps
+
+  // No other current does better, beyond the 2 mV and the microwatt a repeater that rounding costs.
+  claim every other in 1..=@supply.max_milliamps {
+    every millivolts: Millivolts {
+      if @has_spare(light, millivolts, other, 1) { result.millivolts() <= millivolts + 2 }
+    }
+  }
 
   if @repeaters == 0 { return Feed {} }
   microwatts = @repeaters * @repeater.microwatts(light)
@@ -78,34 +98,51 @@ pub fn Circuit.feed(self, light: Nanowatts) -> Feed {
   }
 
   proof drops_cover_the_power(self, light, @repeater.microwatts(light), feed)
+  prove every other in 1..=@supply.max_milliamps {
+    every millivolts: Millivolts {
+      if @has_spare(light, millivolts, other, 1) { feed.millivolts() <= millivolts + 2 }
+    }
+  } by {
+    drops_are_least(self, light, @repeater.microwatts(light), feed, millivolts, other)
+  }
+
   feed
 }
 
-// If each of the three voltage drops is enough for its own part, their sum powers the whole
-// circuit.
-proof fn drops_cover_the_power(circuit: Circuit, light: Int, microwatts_each: Int, feed: Feed) {
-  spec current = feed.milliamps
-  spec count = circuit.repeaters
-  spec for_light = microwatts_each - circuit.repeater.overhead_milliwatts * 1000
-  spec conductor = current * circuit.supply.milliohms_per_km * circuit.length
-  spec earth = circuit.supply.earth_millivolts_per_km * circuit.length
-  spec millivolts = feed.conductor_millivolts + feed.repeater_millivolts + feed.earth_millivolts
-
-  require current >= 1
-  require feed.conductor_millivolts * 1_000_000 >= conductor
-  require feed.earth_millivolts * 1000 >= earth
-  require feed.repeater_millivolts * current >= count * microwatts_each
-  require for_light * circuit.repeater.efficiency >= circuit.repeater.signals * light * 10
-
-  claim circuit.is_powered(light, millivolts, current)
+// True if `current` needs no more voltage than `other`. In nanovolts, each needs its milliamps
+// times the microohms, and a million times the microwatts over its milliamps.
+spec fn needs_no_more_voltage(current: Int, other: Int, microwatts: Int, microohms: Int) -> Bool {
+  (current * current * microohms + microwatts * 1_000_000) * other
+    <= (other * other * microohms + microwatts * 1_000_000) * current
 }
 
 // More current drops more voltage in the conductor and less in the repeaters. The sum is least when
-// the two are equal, which is at the square root of power over resistance. The quarter makes
-// that round to whichever whole milliamp needs less voltage.
+// the two are equal, which is at the square root of power over resistance. In whole milliamps, the
+// best is the n for which that ratio is from n × (n - 1) to n × (n + 1).
 fn best_milliamps(microwatts: Int, microohms: Int, limit: Milliamps) -> Milliamps {
-  ideal = (1e6 * F64(microwatts) / F64(microohms) + 0.25).sqrt()
-  ideal.round().to_int_clamped(1, limit)
+  require microwatts >= 0, microohms >= 0
+  claim result <= limit
+  claim every other in 1..=limit { needs_no_more_voltage(result, other, microwatts, microohms) }
+
+  picowatts = i128(microwatts) * 1_000_000
+  if picowatts >= i128(microohms) * (limit * (limit - 1)) {
+    prove every other in 1..=limit {
+      needs_no_more_voltage(limit, other, microwatts, microohms)
+    } by {
+      balanced_current_is_best(limit, other, microwatts, microohms)
+    }
+
+    return limit
+  }
+
+  ratio = Int(picowatts / microohms)
+  best = ((4 * ratio + 1).isqrt() + 1) / 2
+  prove best * (best - 1) <= ratio < best * (best + 1)
+  prove every other in 1..=limit { needs_no_more_voltage(best, other, microwatts, microohms) } by {
+    balanced_current_is_best(best, other, microwatts, microohms)
+  }
+
+  best
 }
 
 pub fn Circuit.can_feed(self, light: Nanowatts) -> Bool {

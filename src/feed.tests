@@ -51,3 +51,15 @@ test "no other current needs less voltage, apart from rounding to millivolts" {
     expect chosen <= amps * 9000.0 + watts / amps + 900.0 + 0.003
   }
 }
+
+// With a million microohms, the ratio of power to resistance is the microwatts.
+test best_milliamps {
+  0, 1_000_000, 10                          => 1
+  11, 1_000_000, 10                         => 3
+  12, 1_000_000, 10                         => 4
+  89, 1_000_000, 10                         => 9
+  90, 1_000_000, 10                         => 10
+  5, 0, 10                                  => 10
+  9_000_000_000_000_000_000, 1, 100_000     => 100_000
+  1_000_000_000, 5_000_000_000_000, 100_000 => 14
+}

@@ -1,0 +1,96 @@
+// The algebra behind the feed's claims.
+part of feed
+
+// If each of the three voltage drops is enough for its own part, their sum powers the whole
+// circuit.
+proof fn drops_cover_the_power(circuit: Circuit, light: Int, microwatts_each: Int, feed: Feed) {
+  spec current = feed.milliamps
+  spec count = circuit.repeaters
+  spec for_light = microwatts_each - circuit.repeater.overhead_milliwatts * 1000
+  spec conductor = current * circuit.supply.milliohms_per_km * circuit.length
+  spec earth = circuit.supply.earth_millivolts_per_km * circuit.length
+  spec millivolts = feed.conductor_millivolts + feed.repeater_millivolts + feed.earth_millivolts
+
+  require current >= 1
+  require feed.conductor_millivolts * 1_000_000 >= conductor
+  require feed.earth_millivolts * 1000 >= earth
+  require feed.repeater_millivolts * current >= count * microwatts_each
+  require for_light * circuit.repeater.efficiency >= circuit.repeater.signals * light * 10
+
+  claim circuit.is_powered(light, millivolts, current)
+}
+
+// If no drop is rounded up by a whole millivolt, and the current is the best, no other current
+// saves more than 2 mV.
+proof fn drops_are_least(
+  circuit: Circuit,
+  light: Int,
+  microwatts_each: Int,
+  feed: Feed,
+  millivolts: Int,
+  other: Int,
+) {
+  spec current = feed.milliamps
+  spec microwatts = circuit.repeaters * microwatts_each
+  spec microohms = circuit.supply.milliohms_per_km * circuit.length
+  spec for_light = microwatts_each - circuit.repeater.overhead_milliwatts * 1000
+  spec earth = circuit.supply.earth_millivolts_per_km * circuit.length
+
+  require current >= 1, other >= 1, circuit.repeaters >= 1
+  require (feed.conductor_millivolts - 1) * 1_000_000 < current * microohms
+  require (feed.earth_millivolts - 1) * 1000 < earth
+  require (feed.repeater_millivolts - 1) * current < microwatts
+  require (for_light - 1) * circuit.repeater.efficiency < circuit.repeater.signals * light * 10
+  require needs_no_more_voltage(current, other, microwatts, microohms)
+  require circuit.has_spare(light, millivolts, other, 1)
+
+  claim feed.conductor_millivolts + feed.repeater_millivolts + feed.earth_millivolts
+    <= millivolts + 2
+
+  spec left = millivolts * 1_000_000 - earth * 1000
+  prove left * other >= other * other * microohms + microwatts * 1_000_000
+  enough_for_the_better_current(left, current, other, microwatts, microohms)
+  rounding_is_small(
+    left, current, microwatts, microohms, feed.conductor_millivolts, feed.repeater_millivolts,
+  )
+}
+
+proof fn enough_for_the_better_current(
+  nanovolts: Int,
+  current: Int,
+  other: Int,
+  microwatts: Int,
+  microohms: Int,
+) {
+  require current >= 1, other >= 1, needs_no_more_voltage(current, other, microwatts, microohms)
+  require nanovolts * other >= other * other * microohms + microwatts * 1_000_000
+  claim nanovolts * current >= current * current * microohms + microwatts * 1_000_000
+
+  prove nanovolts * other * current
+    >= (other * other * microohms + microwatts * 1_000_000) * current
+}
+
+proof fn rounding_is_small(
+  nanovolts: Int,
+  current: Int,
+  microwatts: Int,
+  microohms: Int,
+  conductor: Int,
+  repeaters: Int,
+) {
+  require current >= 1,
+    nanovolts * current >= current * current * microohms + microwatts * 1_000_000
+  require (conductor - 1) * 1_000_000 < current * microohms, (repeaters - 1) * current < microwatts
+  claim (conductor + repeaters - 2) * 1_000_000 < nanovolts
+}
+
+proof fn balanced_current_is_best(current: Int, other: Int, microwatts: Int, microohms: Int) {
+  require current >= 1, other >= 1, microohms >= 0
+  require current * (current - 1) * microohms <= microwatts * 1_000_000
+  require other <= current or microwatts * 1_000_000 <= current * (current + 1) * microohms
+  claim needs_no_more_voltage(current, other, microwatts, microohms)
+
+  prove (other - current) * (other * current * microohms - microwatts * 1_000_000) >= 0 by {
+    cases other < current
+  }
+}
