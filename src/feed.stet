@@ -146,24 +146,45 @@ fn best_milliamps(microwatts: Int, microohms: Int, limit: Milliamps) -> Milliamp
 }
 
 pub fn Circuit.can_feed(self, light: Nanowatts) -> Bool {
+  claim if @has_room_for(light) { result }
+
   @feed(light).millivolts() <= @supply.max_millivolts
+}
+
+// True if some allowed current powers this light within the voltage limit, and leaves more to spare
+// than rounding the feed can cost.
+pub spec fn Circuit.has_room_for(self, light: Int) -> Bool {
+  any milliamps in 1..=@supply.max_milliamps {
+    @has_spare(light, @supply.max_millivolts - 2, milliamps, 1)
+  }
 }
 
 // Returns the most light, up to `wanted`, that one shore can feed within its voltage limit, or none
 // if it can't feed any.
 pub fn Circuit.most_light(self, wanted: Nanowatts) -> Nanowatts? {
   claim if result is some(light) { light <= wanted and @can_feed(light) }
+  claim if @can_feed(wanted) { result == wanted }
+  claim if @can_feed(1) { result is not none }
+  claim if result is some(light) and light < wanted { not @can_feed(light + 1) }
+
+  // No stronger light is passed over, at any current.
+  claim every stronger in (result else 0) + 1..=wanted { not @has_room_for(stronger) }
 
   if @can_feed(wanted) { return wanted }
-  if not @can_feed(1) { return none }
+  if not @can_feed(1) {
+    proof stronger_light_has_no_room(self, 1, wanted)
+    return none
+  }
 
   var fed: Nanowatts = 1, too_much = wanted
   while too_much - fed > 1 {
-    invariant fed <= too_much <= wanted and @can_feed(fed)
+    invariant fed < too_much <= wanted and @can_feed(fed) and not @can_feed(too_much)
+    invariant not @has_room_for(too_much)
 
     middle = (fed + too_much) / 2
     if @can_feed(middle) { fed = middle } else { too_much = middle }
   }
 
+  proof stronger_light_has_no_room(self, too_much, wanted)
   fed
 }

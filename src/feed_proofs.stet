@@ -94,3 +94,8 @@ proof fn balanced_current_is_best(current: Int, other: Int, microwatts: Int, mic
     cases other < current
   }
 }
+
+proof fn stronger_light_has_no_room(circuit: Circuit, light: Int, most: Int) {
+  require not circuit.has_room_for(light)
+  claim every stronger in light..=most { not circuit.has_room_for(stronger) }
+}
