@@ -99,3 +99,18 @@ proof fn stronger_light_has_no_room(circuit: Circuit, light: Int, most: Int) {
   require not circuit.has_room_for(light)
   claim every stronger in light..=most { not circuit.has_room_for(stronger) }
 }
+
+// If there's no room for the weakest light, there's none for any light with as many repeaters or
+// more.
+pub proof fn more_repeaters_have_no_room(fewer: Circuit, more: Circuit, light: Nanowatts) {
+  require more.supply == fewer.supply, more.repeater == fewer.repeater, more.length == fewer.length
+  require more.repeaters >= fewer.repeaters, not fewer.has_room_for(1)
+  claim not more.has_room_for(light)
+
+  spec millivolts = fewer.supply.max_millivolts - 2
+  prove every milliamps in 1..=fewer.supply.max_milliamps {
+    if more.has_spare(light, millivolts, milliamps, 1) {
+      fewer.has_spare(1, millivolts, milliamps, 1)
+    }
+  }
+}

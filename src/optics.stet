@@ -41,6 +41,8 @@ fn Optics.distortion_db_watts(self, chain: Chain) -> F64 {
 }
 
 pub fn Optics.quality(self, chain: Chain, light: Nanowatts) -> Quality {
+  claim identical(result.margin_db, result.snr_db - @required_snr_db)
+
   light_db_watts = dbm(light) - 30.0
   over_noise_db = light_db_watts - @noise_db_watts(chain)
   over_distortion_db = -2.0 * light_db_watts - @distortion_db_watts(chain)

@@ -141,6 +141,7 @@ pub proof fn recommendation_obeys_the_options(options: Options) {
     millivolts = feed.conductor_millivolts + feed.repeater_millivolts + feed.earth_millivolts
     design.layout.spans().sum() == options.length.units
       and millivolts <= options.max_voltage.units * 1000
+      and design.quality.snr_db - options.required_snr >= 0.0
       and every position in design.layout.positions {
         every range in options.avoid {
           position < range.stretch.first or position > range.stretch.last

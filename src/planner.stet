@@ -3,7 +3,7 @@ import ./decibels
 import ./feed { Circuit, Efficiency, Feed, Nanowatts, Overhead, Repeater, Supply }
 import ./optics { Chain, Optics, Quality }
 import ./placement
-import ./route { Layout, Route }
+import ./route { Layout, Route, max_length }
 
 pub type Dollars = Int where 0 <= it <= 1_000_000_000
 
@@ -74,10 +74,35 @@ pub spec fn Cable.supports(self, design: Design) -> Bool {
       .is_powered(design.light, millivolts, design.feed.milliamps)
 }
 
+// The whole path of the light, as claims see it.
+pub spec fn Cable.chain(self, layout: Layout) -> Chain {
+  Chain {
+    spans: layout.positions.size + 1,
+    total_gain_db: placement.total_gain_db(layout, @optics.loss_db_per_meter),
+  }
+}
+
+// True if the design's signal, margin and capacity are those of its own layout and light.
+pub spec fn Cable.rates(self, design: Design) -> Bool {
+  identical(design.quality, @optics.quality(@chain(design.layout), design.light))
+    and design.megabits_per_second == @optics.megabits_per_second(design.quality)
+}
+
+// True if the design has the clearest light, or else the feed has no room for any that's stronger
+// than its own.
+pub spec fn Cable.has_best_light(self, design: Design) -> Bool {
+  clearest = @optics.clearest_light(@chain(design.layout))
+  design.light <= clearest <= @optics.max_light and every stronger in design.light + 1..=clearest {
+    not @circuit(design.layout.repeaters()).has_room_for(stronger)
+  }
+}
+
 // Chooses the light power for a layout. Returns none if one shore can't feed that many repeaters.
 fn Cable.design(self, layout: Layout) -> Design? {
   proved require layout.route == @route
   claim if result is some(design) { @supports(design) and design.layout == layout }
+  claim if result is some(design) { @rates(design) and @has_best_light(design) }
+  claim if result is none { not @circuit(layout.repeaters()).has_room_for(1) }
 
   repeaters = layout.repeaters()
   total_gain_db = placement.total_gain_db(layout, @optics.loss_db_per_meter)
@@ -125,15 +150,46 @@ pub type Study {
   pub readonly end: End,
 }
   claim every design in @designs { @cable.supports(design) }
+  claim every design in @designs { @cable.rates(design) and @cable.has_best_light(design) }
   claim every count, design in @designs { design.layout.positions.size == count }
+  // A cable without repeaters needs no power, so it always has a design.
+  claim @designs.size >= 1
+  // If the study ends for lack of power, no higher count has room for any light.
+  claim if @end == :no_power {
+    every count in @designs.size..=max_length {
+      every light: Nanowatts { not @cable.circuit(count).has_room_for(light) }
+    }
+  }
 
 pub fn Study.of(cable: Cable) -> Study {
   claim identical(result.cable, cable)
 
+  // The study stops only for the reason that it gives.
+  claim if result.end != :no_power {
+    last = result.designs[result.designs.size - 1].layout
+    per_meter = cable.optics.loss_db_per_meter
+    match placement.add_repeater(last, per_meter) {
+      none => result.end == :no_room
+      some(next) => result.end == :more_noise
+        and placement.total_gain_db(next, per_meter) >= placement.total_gain_db(last, per_meter)
+    }
+  }
+
   loss = cable.optics.loss_db_per_meter
   var designs = List<Design>(), layout = Layout.without_repeaters(cable.route)
   loop {
-    design = cable.design(layout) else return Study { cable, designs, end: :no_power }
+    invariant layout.positions.size == designs.size
+
+    design = cable.design(layout) else {
+      prove every count in designs.size..=max_length {
+        every light: Nanowatts { not cable.circuit(count).has_room_for(light) }
+      } by {
+        feed.more_repeaters_have_no_room(cable.circuit(designs.size), cable.circuit(count), light)
+      }
+
+      return Study { cable, designs, end: :no_power }
+    }
+
     designs.push(design)
     next = placement.add_repeater(layout, loss) else return Study { cable, designs, end: :no_room }
     if placement.total_gain_db(next, loss) >= placement.total_gain_db(layout, loss) {
