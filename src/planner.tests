@@ -135,3 +135,80 @@ test "no count or light power beats the recommendation, even past the end of the
     layout = placement.add_repeater(layout, cable.optics.loss_db_per_meter) else panic("no room")
   }
 }
+
+// Returns a cable of up to 400 km in which all the equipment differs from the sample's.
+fn random_equipment(edit rng: random.Rng) -> Cable {
+  length = 1 + rng.below(400_000)
+  first = rng.below(length)
+  stretch = Stretch { first, last: min(first + rng.below(100_000), length) }
+  Cable {
+    route: Route { length, forbidden: [stretch] },
+    optics: Optics {
+      loss_db_per_meter: 0.1e-3 + rng.float() * 0.3e-3,
+      noise_figure_db: rng.float() * 10.0,
+      distortion_per_square_watt: F64(rng.below(5)) * 250.0,
+      max_light: 1000 * (1 + rng.below(3000)),
+      fiber_pairs: 1 + rng.below(24),
+      channels: 1 + rng.below(200),
+      symbols_per_second: (1.0 + rng.float() * 100.0) * 1e9,
+      required_snr_db: rng.float() * 30.0,
+      coding_gap_db: rng.float() * 6.0,
+    },
+    supply: Supply {
+      max_millivolts: 1000 * rng.below(1500),
+      max_milliamps: 1 + rng.below(2000),
+      milliohms_per_km: 1 + rng.below(3000),
+      earth_millivolts_per_km: rng.below(300),
+    },
+    efficiency: 10 + rng.below(1000),
+    overhead_milliwatts: rng.below(20_000),
+    dollars_per_km: rng.below(50_000),
+    dollars_per_repeater: rng.below(1_000_000),
+  }
+}
+
+test "every design's figures follow the formulas, at its own light" (seed: u32) {
+  var rng = random.new(seed)
+  cable = random_equipment(edit rng)
+  fiber = cable.optics
+  for count, design in Study.of(cable).designs {
+    spans = design.layout.spans()
+    watts = F64(design.light) * 1e-9
+    snr = model_snr(cable, spans, watts, -1e-6) else panic("the design is over the voltage limit")
+    expect design.quality.margin_db.is_near(10.0 * snr.log10() - fiber.required_snr_db, 1e-9)
+
+    gap = F64(10).pow(fiber.coding_gap_db / 10.0)
+    symbols = F64(fiber.fiber_pairs * fiber.channels) * 2.0 * fiber.symbols_per_second
+    megabits = symbols * (1.0 + snr / gap).log2() / 1e6
+    expect -1e-3 <= megabits - F64(design.megabits_per_second) <= 1.0 + 1e-3
+
+    for_cable = F64(cable.route.length) / 1000.0 * F64(cable.dollars_per_km)
+    dollars = for_cable + F64(count * cable.dollars_per_repeater)
+    expect -1e-6 <= F64(design.dollars) - dollars < 1.0
+
+    // After each span, the margin is that of a cable which ends there.
+    var unlimited = copy cable
+    unlimited.supply.max_millivolts = 1_000_000_000
+    for index, quality in cable.qualities(design) {
+      so_far = model_snr(unlimited, spans[..index + 1], watts, 0.0) else panic("there's power")
+      expect quality.margin_db.is_near(10.0 * so_far.log10() - fiber.required_snr_db, 1e-9)
+    }
+  }
+}
+
+test "no count past the end of a study beats the best in it, whatever the equipment" (seed: u32) {
+  var rng = random.new(seed)
+  cable = random_equipment(edit rng)
+  designs = Study.of(cable).designs
+  best_db = designs.map(design => design.quality.snr_db).max() else panic("there's a design")
+  var layout = designs[designs.size - 1].layout
+  for _ in 0..10 {
+    layout = placement.add_repeater(layout, cable.optics.loss_db_per_meter) else return
+    for step in 0..40 {
+      watts = (F64(cable.optics.max_light) * F64(0.8).powi(step)).ceil() * 1e-9
+      if model_snr(cable, layout.spans(), watts, 0.02) is some(snr) {
+        expect 10.0 * snr.log10() <= best_db + 1e-6
+      }
+    }
+  }
+}
