@@ -93,6 +93,9 @@ pub KmRange is FromText {
 fn read_km(text: Str) -> Meters? { Meters.of((try Thousandths.read(text)).units) }
 
 pub fn Options.cable(self) -> Cable {
+  // Any value that an option accepts fits the cable.
+  claim never panics
+
   // The route is as long as was asked, and has every stretch to avoid and no other.
   claim result.route.length == @length.units and result.route.forbidden.size == @avoid.size
   claim every i, range in @avoid { result.route.forbidden[i] == range.stretch }

@@ -1,3 +1,5 @@
+import ./samples { pacific }
+
 test "every option reaches the cable in the right unit" {
   arguments = "--length 1.001 --loss 0.5 --noise-figure 2 --efficiency 3.25 --distortion 4"
     + " --max-voltage 5.5 --avoid 0.25-0.5 --fiber-pairs 6 --channels 7 --symbol-rate 8"
@@ -52,4 +54,56 @@ test "any stretches that are typed reach the route, to the meter" (stretches: Li
 
 test "a stretch reads back as it's shown" (range: KmRange) {
   expect KmRange.read(range.text()) == range
+}
+
+test "the defaults are those of the sample cable" {
+  arguments = "--length 9000 --loss 0.155 --noise-figure 4.5 --efficiency 3 --distortion 300"
+    + " --max-voltage 15"
+  expect cli.parse<Options>("repeaters", arguments.words().list()).cable() == pacific
+}
+
+fn accepts(option: Str, value: Str) -> Bool {
+  words = "{equipment} --length 100 {option} {value}"
+  _ = cli.parse<Options>("repeaters", words.words().list()) catch _ { return false }
+  true
+}
+
+test "each option takes both ends of its range, and nothing beyond them" {
+  (option, below, lowest, highest, above) = each(
+    ("--length", "0", "0.001", "50000", "50000.001"),
+    ("--loss", "0", "0.000001", "1", "1.001"),
+    ("--noise-figure", "-0.001", "0", "50", "50.001"),
+    ("--efficiency", "0.09", "0.1", "100", "100.01"),
+    ("--distortion", "-0.001", "0", "1000000", "1000001"),
+    ("--max-voltage", "-0.001", "0", "1000", "1000.001"),
+    ("--fiber-pairs", "0", "1", "100", "101"),
+    ("--channels", "0", "1", "1000", "1001"),
+    ("--symbol-rate", "0.999", "1", "1000", "1000.001"),
+    ("--max-light", "0", "0.001", "100", "100.001"),
+    ("--required-snr", "-0.001", "0", "50", "50.001"),
+    ("--coding-gap", "-0.001", "0", "50", "50.001"),
+    ("--resistance", "0", "0.001", "100", "100.001"),
+    ("--max-current", "0", "0.001", "100", "100.001"),
+    ("--overhead", "-0.001", "0", "1000", "1000.001"),
+    ("--earth-potential", "-0.001", "0", "100", "100.001"),
+    ("--cable-cost", "-1", "0", "1000000000", "1000000001"),
+    ("--repeater-cost", "-1", "0", "1000000000", "1000000001"),
+  )
+  expect accepts(option, lowest) and accepts(option, highest)
+  expect not accepts(option, below) and not accepts(option, above)
+}
+
+test "a value that's finer than its option's unit is refused, and not rounded" {
+  (option, value) = each(
+    ("--avoid", "10.0005-20"),
+    ("--avoid", "10-20.0005"),
+    ("--max-voltage", "14.9995"),
+    ("--max-current", "1.4995"),
+    ("--resistance", "1.0005"),
+    ("--max-light", "1.0005"),
+    ("--overhead", "5.0005"),
+    ("--earth-potential", "0.1005"),
+    ("--efficiency", "3.005"),
+  )
+  expect not accepts(option, value)
 }
