@@ -200,6 +200,12 @@ pub fn Study.of(cable: Cable) -> Study {
   }
 }
 
+// True if this is the study's design for its number of repeaters.
+pub spec fn Study.has(self, design: Design) -> Bool {
+  count = design.layout.positions.size
+  count < @designs.size and identical(design, @designs[count])
+}
+
 // True if the design with `count` repeaters has a margin that isn't negative. Claims use this and
 // not `has_margin`, so that a slip in that can't change them too.
 pub spec fn Study.works(self, count: Int) -> Bool {
@@ -230,10 +236,7 @@ pub spec fn Study.is_best(self, count: Int) -> Bool {
 pub fn Study.recommended(self) -> read Design? {
   claim (result is none) == every count in 0..@designs.size { not @works(count) }
   claim if result is some(chosen) { @cable.supports(chosen) and chosen.quality.margin_db >= 0.0 }
-  claim if result is some(chosen) {
-    count = chosen.layout.positions.size
-    @is_best(count) and identical(chosen, @designs[count])
-  }
+  claim if result is some(chosen) { @has(chosen) and @is_best(chosen.layout.positions.size) }
 
   var best: Size? = none
   for count, design in @designs {

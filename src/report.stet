@@ -14,13 +14,7 @@ pub fn Report.of(study: Study, count: Int?, lists_all: Bool) -> Report {
     none => any tried in 0..study.designs.size { study.works(tried) }
   }
 
-  shown: Design? = if count is some(wanted) {
-    study.designs.get(wanted)
-  } else {
-    study.recommended()
-  }
-
-  design = shown else return Report {
+  design = design_to_show(study, count) else return Report {
     text: if lists_all { tradeoff(study, lists_all) } else { "" },
     problem: if count is none { shortfall(study) } else { "no such design. {extent(study)}" },
   }
@@ -30,18 +24,41 @@ pub fn Report.of(study: Study, count: Int?, lists_all: Bool) -> Report {
   Report { text, problem: if design.has_margin() { none } else { "this design {gap(design)}" } }
 }
 
-// Returns a design's summary, and then its repeaters' positions.
-fn describe(study: Study, design: Design) -> Text {
-  count = design.layout.repeaters()
-  verdict = if study.recommended().map(best => best.layout.repeaters()) == count {
-    "Recommended"
-  } else if design.has_margin() {
-    "Workable"
-  } else {
-    "Too weak"
+fn design_to_show(study: Study, count: Int?) -> read Design? {
+  claim if result is some(design) {
+    shown = design.layout.positions.size
+    study.has(design) and if count is some(wanted) { shown == wanted } else { study.is_best(shown) }
   }
 
-  title = "{verdict}: {repeaters(count)}"
+  if count is some(wanted) { study.designs.get(wanted) } else { study.recommended() }
+}
+
+fn verdict(study: Study, design: Design) -> Verdict {
+  spec count = design.layout.positions.size
+  proved require study.has(design)
+  claim (result == :recommended) == study.is_best(count)
+  claim (result == :too_weak) == not study.works(count)
+
+  if study.recommended().map(best => best.layout.repeaters()) == design.layout.repeaters() {
+    :recommended
+  } else if design.has_margin() {
+    :workable
+  } else {
+    :too_weak
+  }
+}
+
+table Verdict | title: Str {
+  recommended | "Recommended"
+  workable    | "Workable"
+  too_weak    | "Too weak"
+}
+
+// Returns a design's summary, and then its repeaters' positions.
+fn describe(study: Study, design: Design) -> Text {
+  proved require study.has(design)
+
+  title = "{verdict(study, design).title}: {repeaters(design.layout.repeaters())}"
   "{title}\n{summary(study.cable, design)}\n{span_table(study.cable, design)}"
 }
 
