@@ -1,6 +1,6 @@
 import random
 import ./route { Stretch }
-import ./samples { pacific }
+import ./samples { pacific, random_equipment }
 
 fn recommendation(cable: Cable) -> Design {
   Study.of(cable).recommended() else panic("this cable should have a design")
@@ -136,37 +136,6 @@ test "no count or light power beats the recommendation, even past the end of the
   }
 }
 
-// Returns a cable of up to 400 km in which all the equipment differs from the sample's.
-fn random_equipment(edit rng: random.Rng) -> Cable {
-  length = 1 + rng.below(400_000)
-  first = rng.below(length)
-  stretch = Stretch { first, last: min(first + rng.below(100_000), length) }
-  Cable {
-    route: Route { length, forbidden: [stretch] },
-    optics: Optics {
-      loss_db_per_meter: 0.1e-3 + rng.float() * 0.3e-3,
-      noise_figure_db: rng.float() * 10.0,
-      distortion_per_square_watt: F64(rng.below(5)) * 250.0,
-      max_light: 1000 * (1 + rng.below(3000)),
-      fiber_pairs: 1 + rng.below(24),
-      channels: 1 + rng.below(200),
-      symbols_per_second: (1.0 + rng.float() * 100.0) * 1e9,
-      required_snr_db: rng.float() * 30.0,
-      coding_gap_db: rng.float() * 6.0,
-    },
-    supply: Supply {
-      max_millivolts: 1000 * rng.below(1500),
-      max_milliamps: 1 + rng.below(2000),
-      milliohms_per_km: 1 + rng.below(3000),
-      earth_millivolts_per_km: rng.below(300),
-    },
-    efficiency: 10 + rng.below(1000),
-    overhead_milliwatts: rng.below(20_000),
-    dollars_per_km: rng.below(50_000),
-    dollars_per_repeater: rng.below(1_000_000),
-  }
-}
-
 test "every design's figures follow the formulas, at its own light" (seed: u32) {
   var rng = random.new(seed)
   cable = random_equipment(edit rng)
@@ -194,6 +163,30 @@ test "every design's figures follow the formulas, at its own light" (seed: u32) 
       expect quality.margin_db.is_near(10.0 * so_far.log10() - fiber.required_snr_db, 1e-9)
     }
   }
+}
+
+test "a design names the limit that its light has reached" (seed: u32) {
+  var rng = random.new(seed)
+  cable = random_equipment(edit rng)
+  fiber = cable.optics
+  for count, design in Study.of(cable).designs {
+    gain =
+      design.layout.spans().sum(span => F64(10).pow(F64(span) * fiber.loss_db_per_meter / 10.0))
+    noise = gain * F64(10).pow(fiber.noise_figure_db / 10.0) * 1.2816e-19 * fiber.symbols_per_second
+    ideal = (noise / (2.0 * F64(count + 1) * fiber.distortion_per_square_watt)).cbrt() * 1e9
+    match design.light_limit {
+      :distortion => expect F64(design.light).is_near(ideal, 0.5001)
+      :amplifier => expect design.light == fiber.max_light and F64(design.light) <= ideal + 0.5001
+      :voltage => expect not cable.circuit(count).can_feed(design.light + 1)
+    }
+  }
+}
+
+test "a study ends once one span's noise hides what another repeater would save" {
+  var cable = pacific
+  cable.route.forbidden = [Stretch { first: 0, last: 6_000_000 }]
+  study = Study.of(cable)
+  expect study.end == :more_noise and study.designs.size == 2
 }
 
 test "no count past the end of a study beats the best in it, whatever the equipment" (seed: u32) {

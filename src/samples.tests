@@ -1,8 +1,9 @@
-// A cable that several modules' tests share.
+// Cables that several modules' tests share.
+import random
 import ./feed { Supply }
 import ./optics { Optics }
 import ./planner { Cable }
-import ./route { Route }
+import ./route { Route, Stretch }
 
 pub const pacific = Cable {
   route: Route { length: 9_000_000, forbidden: [] },
@@ -27,4 +28,35 @@ pub const pacific = Cable {
   overhead_milliwatts: 5000,
   dollars_per_km: 20_000,
   dollars_per_repeater: 400_000,
+}
+
+// Returns a cable of up to 400 km in which all the equipment differs from the sample's.
+pub fn random_equipment(edit rng: random.Rng) -> Cable {
+  length = 1 + rng.below(400_000)
+  first = rng.below(length)
+  stretch = Stretch { first, last: min(first + rng.below(100_000), length) }
+  Cable {
+    route: Route { length, forbidden: [stretch] },
+    optics: Optics {
+      loss_db_per_meter: 0.1e-3 + rng.float() * 0.3e-3,
+      noise_figure_db: rng.float() * 10.0,
+      distortion_per_square_watt: F64(rng.below(5)) * 250.0,
+      max_light: 1000 * (1 + rng.below(3000)),
+      fiber_pairs: 1 + rng.below(24),
+      channels: 1 + rng.below(200),
+      symbols_per_second: (1.0 + rng.float() * 100.0) * 1e9,
+      required_snr_db: rng.float() * 30.0,
+      coding_gap_db: rng.float() * 6.0,
+    },
+    supply: Supply {
+      max_millivolts: 1000 * rng.below(1500),
+      max_milliamps: 1 + rng.below(2000),
+      milliohms_per_km: 1 + rng.below(3000),
+      earth_millivolts_per_km: rng.below(300),
+    },
+    efficiency: 10 + rng.below(1000),
+    overhead_milliwatts: rng.below(20_000),
+    dollars_per_km: rng.below(50_000),
+    dollars_per_repeater: rng.below(1_000_000),
+  }
 }

@@ -1,0 +1,130 @@
+import random
+import ./route { Stretch }
+import ./samples { pacific, random_equipment }
+
+fn line_of(text: Str, label: Str) -> Str {
+  text.lines().first_where(line => line.starts_with(label)) else panic("no {label} line")
+}
+
+// Reads the word at `index` in a line as a number.
+fn number_in(line: Str, index: Int) -> F64 {
+  line.words().get(index)?.trim_chars("$").to_float() else panic("no number {index} in {line}")
+}
+
+// True if that number is `value`, rounded to two places.
+fn shows(line: Str, index: Int, value: F64) -> Bool {
+  number_in(line, index).is_near(value, 0.00501)
+}
+
+// True if that number is `millivolts`, rounded up to a volt.
+fn shows_volts(line: Str, index: Int, millivolts: Int) -> Bool {
+  0.0 <= number_in(line, index) * 1000.0 - F64(millivolts) < 1000.0
+}
+
+// Returns the rows of the table whose heading starts with `label`.
+fn rows_of(text: Str, label: Str) -> List<Str> {
+  lines = text.lines()
+  heading = lines.find_where(line => line.starts_with(label)) else return []
+  rest = lines[heading + 1..]
+  copy rest[..rest.find_where(line => not line.starts_with(" ")) else rest.size]
+}
+
+test "a design is printed with its own figures and positions" (seed: u32) {
+  var rng = random.new(seed)
+  cable = random_equipment(edit rng)
+  study = Study.of(cable)
+  count = rng.below(study.designs.size)
+  design = study.designs[count]
+  text = Report.of(study, count, false).text
+
+  expect text.lines()[0].contains(": {count} repeater")
+  expect shows(line_of(text, "Capacity"), 1, F64(design.megabits_per_second) / 1e6)
+  expect shows(line_of(text, "Cost  "), 1, F64(design.dollars) / 1e6)
+  expect number_in(line_of(text, "Light"), 1).is_near(F64(design.light) / 1e6, 1e-9)
+  expect line_of(text, "Light").contains(design.light_limit.name)
+  expect shows(line_of(text, "Signal"), 1, design.quality.snr_db)
+  expect shows(line_of(text, "Margin"), 1, design.quality.margin_db)
+  expect shows(line_of(text, "Margin"), 5, cable.optics.required_snr_db)
+  if count > 0 {
+    total = line_of(text, "Feed")
+    expect shows_volts(total, 1, design.feed.millivolts())
+    expect number_in(total, 4).is_near(F64(design.feed.milliamps) / 1000.0, 1e-9)
+    expect shows_volts(total, 10, cable.supply.max_millivolts)
+
+    parts = line_of(text, "          (conductor")
+    expect shows_volts(parts, 1, design.feed.conductor_millivolts)
+    expect shows_volts(parts, 4, design.feed.repeater_millivolts)
+    expect shows_volts(parts, 8, design.feed.earth_millivolts)
+  }
+
+  rows = rows_of(text, "Repeater ")
+  ends = design.layout.positions + [cable.route.length]
+  expect rows.size == count + 1 and shows(rows[count], 4, design.quality.margin_db)
+  for index, row in rows {
+    expect number_in(row, 1).is_near(F64(ends[index]) / 1000.0, 1e-9)
+  }
+}
+
+test "each row of the tradeoff has its own count's figures and remarks" (seed: u32) {
+  var rng = random.new(seed)
+  study = Study.of(random_equipment(edit rng))
+  rows = rows_of(Report.of(study, 0, true).text, "Repeaters ")
+  expect rows.size == study.designs.size
+  for count, design in study.designs {
+    row = rows[count]
+    expect number_in(row, 0) == F64(count)
+    expect shows(row, 1, 10.0 * (F64(design.light) / 1e6).log10())
+    expect shows(row, 2, design.quality.margin_db)
+    expect shows_volts(row, 3, design.feed.millivolts())
+    expect shows(row, 4, F64(design.megabits_per_second) / 1e6)
+    expect shows(row, 5, F64(design.dollars) / 1e6)
+
+    is_weak = design.quality.margin_db < 0.0
+    expect row.contains("too weak") == is_weak
+    expect (row.words().get(6) == "-") == (is_weak or design.megabits_per_second == 0)
+    expect row.contains("recommended") == (study.recommended()?.layout == design.layout)
+  }
+}
+
+test "the tradeoff has 12 of the worthwhile counts, or all if there are fewer, and the best value" (
+  seed: u32,
+) {
+  var rng = random.new(seed)
+  study = Study.of(random_equipment(edit rng))
+  worthwhile = study.worthwhile_counts()
+  text = Report.of(study, 0, false).text
+  rows = rows_of(text, "Repeaters ")
+  expect text.contains("Cost against capacity") == not worthwhile.is_empty()
+  expect rows.all(row => worthwhile.any(count => F64(count) == number_in(row, 0)))
+  expect rows.count(row => not row.ends_with("best value")) <= 12
+  expect rows.size >= min(worthwhile.size, 12)
+}
+
+test "a long list of counts is spread from its first to its last" {
+  expect spread([1, 2, 3], 3) == [1, 2, 3]
+  expect spread([1, 2, 3, 4], 3) == [1, 2, 4]
+}
+
+test "a design that carries nothing has no cost per Tb/s" {
+  var cable = pacific
+  cable.optics.fiber_pairs = 1
+  cable.optics.channels = 1
+  cable.optics.symbols_per_second = 1e9
+  cable.optics.noise_figure_db = 25.0
+  cable.optics.required_snr_db = 0.0
+  cable.optics.coding_gap_db = 50.0
+  rows = rows_of(Report.of(Study.of(cable), none, false).text, "Repeaters ")
+  expect rows.size == 1 and rows[0].words().get(6) == "-"
+}
+
+test "a refusal blames the end of the study only if more repeaters might have helped" {
+  var cable = pacific
+  cable.route.forbidden = [Stretch { first: 0, last: 6_000_000 }]
+  expect Report.of(Study.of(cable), none, false).problem?.contains("with spans of up to") == true
+
+  cable.route.forbidden = []
+  cable.supply.max_millivolts = 8_000_000
+  cable.optics.required_snr_db = 20.0
+  expect Study.of(cable).end == :no_power
+  expect Report.of(Study.of(cable), none, false).problem?.contains("with spans of up to") == true
+}
