@@ -92,9 +92,11 @@ pub spec fn Cable.rates(self, design: Design) -> Bool {
 // than its own.
 pub spec fn Cable.has_best_light(self, design: Design) -> Bool {
   clearest = @optics.clearest_light(@chain(design.layout))
-  design.light <= clearest <= @optics.max_light and every stronger in design.light + 1..=clearest {
-    not @circuit(design.layout.repeaters()).has_room_for(stronger)
-  }
+  design.light <= clearest <= @optics.max_light
+    and (design.light_limit == :voltage) == (design.light < clearest)
+    and every stronger in design.light + 1..=clearest {
+      not @circuit(design.layout.repeaters()).has_room_for(stronger)
+    }
 }
 
 // Chooses the light power for a layout. Returns none if one shore can't feed that many repeaters.
