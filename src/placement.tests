@@ -64,23 +64,31 @@ fn random_route(edit rng: random.Rng, length: Meters, stretches: Int, widest: In
   Route { length, forbidden }
 }
 
+// Compares every count on a random short route with a search of every meter.
+fn check_short_route(edit rng: random.Rng) {
+  length = 1 + rng.below(90)
+  stretches = rng.below(14)
+  widest = 1 + rng.below(14)
+  route = random_route(edit rng, length, stretches, widest)
+  loss = 0.01 + rng.float()
+  var layout: Layout? = Layout.without_repeaters(route)
+  for least in model_gains(route, loss, 1, length) {
+    found = layout else panic("the model found room in {route}")
+    expect total_gain_db(found, loss).is_near(10.0 * least.log10(), 1e-9)
+    layout = add_repeater(found, loss)
+  }
+
+  expect layout is none
+}
+
 test "on short routes, every count is as quiet as a search of every meter" {
   var rng = random.new(1)
-  for _ in 0..3000 {
-    length = 1 + rng.below(90)
-    stretches = rng.below(14)
-    widest = 1 + rng.below(14)
-    route = random_route(edit rng, length, stretches, widest)
-    loss = 0.01 + rng.float()
-    var layout: Layout? = Layout.without_repeaters(route)
-    for least in model_gains(route, loss, 1, length) {
-      found = layout else panic("the model found room in {route}")
-      expect total_gain_db(found, loss).is_near(10.0 * least.log10(), 1e-9)
-      layout = add_repeater(found, loss)
-    }
+  for _ in 0..3000 { check_short_route(edit rng) }
+}
 
-    expect layout is none
-  }
+test "on a generated short route, every count is as quiet as a search of every meter" (seed: u64) {
+  var rng = random.new(seed)
+  check_short_route(edit rng)
 }
 
 test "across an ocean, no layout on a 10 km grid is quieter" {
