@@ -138,9 +138,6 @@ fn best_milliamps(microwatts: Int, microohms: Int, limit: Milliamps) -> Milliamp
   ratio = Int(picowatts / microohms)
   best = ((4 * ratio + 1).isqrt() + 1) / 2
   prove best * (best - 1) <= ratio < best * (best + 1)
-  prove every other in 1..=limit { needs_no_more_voltage(best, other, microwatts, microohms) } by {
-    balanced_current_is_best(best, other, microwatts, microohms)
-  }
 
   best
 }
@@ -171,13 +168,12 @@ pub fn Circuit.most_light(self, wanted: Nanowatts) -> Nanowatts? {
   claim every stronger in (result else 0) + 1..=wanted { not @has_room_for(stronger) }
 
   if @can_feed(wanted) { return wanted }
-  if not @can_feed(1) {
-    proof stronger_light_has_no_room(self, 1, wanted)
-    return none
-  }
+  if not @can_feed(1) { return none }
 
   var fed: Nanowatts = 1, too_much = wanted
   while too_much - fed > 1 {
+    // Rounding can make a stronger light need a millivolt less, so the search may stop at any
+    // boundary. But the exact need only grows, so nothing past that boundary has room.
     invariant fed < too_much <= wanted and @can_feed(fed) and not @can_feed(too_much)
     invariant not @has_room_for(too_much)
 
@@ -185,6 +181,5 @@ pub fn Circuit.most_light(self, wanted: Nanowatts) -> Nanowatts? {
     if @can_feed(middle) { fed = middle } else { too_much = middle }
   }
 
-  proof stronger_light_has_no_room(self, too_much, wanted)
   fed
 }

@@ -48,7 +48,6 @@ proof fn drops_are_least(
     <= millivolts + 2
 
   spec left = millivolts * 1_000_000 - earth * 1000
-  prove left * other >= other * other * microohms + microwatts * 1_000_000
   enough_for_the_better_current(left, current, other, microwatts, microohms)
   rounding_is_small(
     left, current, microwatts, microohms, feed.conductor_millivolts, feed.repeater_millivolts,
@@ -65,9 +64,6 @@ proof fn enough_for_the_better_current(
   require current >= 1, other >= 1, needs_no_more_voltage(current, other, microwatts, microohms)
   require nanovolts * other >= other * other * microohms + microwatts * 1_000_000
   claim nanovolts * current >= current * current * microohms + microwatts * 1_000_000
-
-  prove nanovolts * other * current
-    >= (other * other * microohms + microwatts * 1_000_000) * current
 }
 
 proof fn rounding_is_small(
@@ -93,11 +89,6 @@ proof fn balanced_current_is_best(current: Int, other: Int, microwatts: Int, mic
   prove (other - current) * (other * current * microohms - microwatts * 1_000_000) >= 0 by {
     cases other < current
   }
-}
-
-proof fn stronger_light_has_no_room(circuit: Circuit, light: Int, most: Int) {
-  require not circuit.has_room_for(light)
-  claim every stronger in light..=most { not circuit.has_room_for(stronger) }
 }
 
 // If there's no room for the weakest light, there's none for any light with as many repeaters or

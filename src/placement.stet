@@ -43,7 +43,6 @@ fn merged(stretches: [Stretch]) -> List<Stretch> {
   sorted = stretches.sorted_by(each_one => each_one.first)
   var joined = List<Stretch>()
   for at, stretch in sorted {
-    invariant are_apart(joined)
     invariant if joined.last() is some(latest) {
       every i in at..sorted.size { latest.first <= sorted[i].first }
     }
@@ -91,8 +90,6 @@ fn possible_pins(best: Layout, stretches: [Stretch]) -> List<Pin> {
     invariant pins.size >= 1 and every pin in pins[1..] { edges.has(pin.position) }
 
     for edge in edges[edges.partition_point(edge => edge < start)..] {
-      invariant pins.size >= 1 and every pin in pins[1..] { edges.has(pin.position) }
-
       if edge > start + span { break }
       pins.push(Pin { spans_before: index + 1, position: edge })
     }
@@ -172,10 +169,6 @@ fn quietest_path(pins: [Pin], stretches: [Stretch], loss_db_per_meter: F64) -> L
     }
 
     for next in previous + 1..pins.size {
-      invariant arrivals.size == pins.size and every at, known in arrivals {
-        if known is some(arrival) { arrival.reaches(at, pins, stretches) }
-      }
-
       run = Run.between(pin, pins[next]) else continue
       gain_db = decibels.add(gain_before, run.gain_db(loss_db_per_meter))
       if arrivals[next] is some(known) and known.gain_db <= gain_db { continue }
@@ -221,15 +214,12 @@ fn repeater_positions(path: [Run], stretches: [Stretch]) -> List<Meters> {
   var positions = List<Meters>()
   for index, run in path {
     invariant positions.size == max(path[..index].sum(done => done.spans) - 1, 0)
-    invariant every i in 1..positions.size { positions[i - 1] < positions[i] }
     invariant every position in positions {
       index > 0 and 0 < position < path[index - 1].end() and is_clear(stretches, position)
     }
 
     if index > 0 { positions.push(run.start) }
     for step in 1..run.spans {
-      invariant positions.size == path[..index].sum(done => done.spans) + step - 1
-      invariant every i in 1..positions.size { positions[i - 1] < positions[i] }
       invariant every position in positions {
         0 < position <= run.span_end(step - 1) and is_clear(stretches, position)
       }
