@@ -70,7 +70,7 @@ pub spec fn Cable.supports(self, design: Design) -> Bool {
   design.layout.route == @route
     and millivolts <= @supply.max_millivolts
     and design.feed.milliamps <= @supply.max_milliamps
-    and @circuit(design.layout.repeaters())
+    and @circuit(design.layout.positions.size)
       .is_powered(design.light, millivolts, design.feed.milliamps)
 }
 
@@ -95,7 +95,7 @@ pub spec fn Cable.has_best_light(self, design: Design) -> Bool {
   design.light <= clearest <= @optics.max_light
     and (design.light_limit == :voltage) == (design.light < clearest)
     and every stronger in design.light + 1..=clearest {
-      not @circuit(design.layout.repeaters()).has_room_for(stronger)
+      not @circuit(design.layout.positions.size).has_room_for(stronger)
     }
 }
 
@@ -104,7 +104,7 @@ fn Cable.design(self, layout: Layout) -> Design? {
   proved require layout.route == @route
   claim if result is some(design) { @supports(design) and design.layout == layout }
   claim if result is some(design) { @rates(design) and @has_best_light(design) }
-  claim if result is none { not @circuit(layout.repeaters()).has_room_for(1) }
+  claim if result is none { not @circuit(layout.positions.size).has_room_for(1) }
 
   repeaters = layout.repeaters()
   total_gain_db = placement.total_gain_db(layout, @optics.loss_db_per_meter)
