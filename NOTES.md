@@ -30,6 +30,10 @@ owner should confirm these choices, since each changes the answer.
   lower one is recommended.
 - Counts are tried from none upward, until another repeater has no room, can't be powered or would
   raise the noise. `--repeaters` refuses a count beyond that.
+- A margin of exactly 0 dB is enough.
+- Light is in whole nanowatts and current in whole milliamps, and the feed's needs are rounded up.
+  So a light that would leave under 2 mV, and a microwatt for each repeater, may count as over the
+  limit.
 - A cable without repeaters needs no feed. Amplifiers on shore don't draw on the feed.
 - Margins are for light that travels from the first shore. The other direction ends with the same.
 - Printed voltages are each rounded up, so the parts may add up to 2 V more than the total.

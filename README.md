@@ -63,20 +63,38 @@ The current is the one that needs the least voltage, up to `--max-current`. This
 planning. It leaves out aging, repairs, gain ripple and the power that noise takes from the signal.
 
 ## What's proved, and what's tested
-**Proved:**
+**Proved,** from the options once they're read, to the design that's handed over for printing:
 - There's exactly one more span than repeaters. The spans are whole meters, add up to the route, and
   laid end to end put each repeater at its position.
-- A recommended design's feed from one shore is within the voltage and current limits, and covers
-  the conductor, the earth potential and every repeater, with no rounding in its favor.
-- Among the designs that were worked out, the recommended one has the most capacity of those whose
-  margin isn't negative, and there's a recommendation whenever there's such a design.
+- No repeater sits in a stretch that was given to `--avoid`. The search for positions always ends,
+  and never proposes such a place. Its answer is still checked on every run, and it's proved to
+  pass.
+- Every design's feed from one shore is within the voltage and current limits, and covers the
+  conductor, the earth potential and every repeater, with no rounding in its favor.
+- A design's signal, margin and capacity are worked out from its own positions, and from the light
+  that its feed covers. The margin is the signal less `--required-snr`.
+- That light is the one that the model calls clearest, unless the voltage holds it back. Then no
+  stronger light up to the clearest can be fed at any allowed current, with 2 mV and a microwatt for
+  each repeater to spare.
+- Counts are tried from none upward, until the search finds no room, its next layout is no quieter,
+  or the power runs out. If it runs out, no higher count can be fed with that much to spare.
+- Among the counts that were tried, the recommended one has the most capacity of those whose margin
+  isn't negative, and is the lowest in a tie. There's a recommendation whenever there's such a
+  count.
+- The design that's picked for printing is the recommended one, or the one that `--repeaters` asks
+  for. Only the best gets the verdict "Recommended". The report names a problem just when the count
+  that was asked for doesn't work, or if none was asked for, when no count does.
 
-**Checked on every run:** no repeater sits in a forbidden stretch. It's proved that no design can
-skip that check. If the search ever broke the rule, the program would stop instead of printing.
+The proofs are about runs that finish. Outside the search for positions, they don't rule out a
+crash. They don't cover running out of memory.
 
 **Only tested:**
-- That the positions are the quietest. They're compared with a search of every meter on short
-  routes, and of a 10 km grid across an ocean.
-- That no other light power, or count past the last one tried, does better.
-- The figures for noise, distortion, margin, capacity and cost.
-- Reading the options, and printing the results.
+- That the positions are the quietest, and that there's really no room when the search finds none.
+  They're compared with a search of every meter on short routes, and of a 10 km grid across an
+  ocean.
+- That the light which the model calls clearest is so, that weaker light is worse, and that no count
+  does better once a repeater has raised the noise.
+- The formulas for noise, distortion, capacity and cost, against a plain version of the table above
+  on generated equipment. The model hasn't been compared with a real cable.
+- Reading the options' text, and their ranges, defaults and optical units.
+- Wording and printing the figures, the choice of rows and remarks in the tradeoff, and exit codes.
