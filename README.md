@@ -41,9 +41,9 @@ It prints this, with more rows:
 - It exits with 1 and says why if it finds no design that works, with 2 for a wrong option, and with
   3 if its output was lost.
 
-A transpacific route with 100 stretches takes about a second, and one with 300 takes 7. The time
-grows with the square of their number, so 1,000 take minutes. The longest route on the worst fiber
-(50,000 km at 1 dB/km) takes 15 seconds and 600 MB.
+A transpacific route with 300 stretches takes about a second, and one with 1,000 takes 5 to 7. The
+time grows with the square of their number, so 3,000 take 40 seconds. The longest route on the worst
+fiber (50,000 km at 1 dB/km) takes 15 seconds and 600 MB.
 
 ## The model
 Each amplifier, including one on the receiving shore, restores every channel to the same power P.

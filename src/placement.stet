@@ -127,22 +127,93 @@ fn Run.gain_db(self, loss_db_per_meter: F64) -> F64 {
   F64(@short_length) * loss_db_per_meter + decibels.from_ratio(as_short_spans)
 }
 
-fn Run.avoids(self, stretches: [Stretch]) -> Bool {
-  proved require are_apart(stretches)
-  claim result == @is_clear_of(stretches)
+// A stretch that one of a run's repeaters is in, and how many spans come after that repeater.
+data Obstacle { stretch: Stretch, spans_after: Meters }
 
-  for step in 1..@spans {
+// Returns the obstacle that's nearest to the run's end, or none if the run is clear.
+fn Run.last_obstacle(self, stretches: [Stretch]) -> Obstacle? {
+  proved require are_apart(stretches)
+  claim (result is none) == @is_clear_of(stretches)
+
+  for step in reverse 1..@spans {
     position = @position(step)
     next = stretches.partition_point(stretch => stretch.last < position)
-    if stretches.get(next) is some(stretch) and stretch.first <= position { return false }
+    if stretches.get(next) is some(stretch) and stretch.first <= position {
+      return Obstacle { stretch, spans_after: @spans - step }
+    }
   }
 
-  true
+  none
 }
 
-// The quietest way that's known to reach a pin: its total gain, its last run, and the index of the
-// pin where that run starts.
-data Arrival { gain_db: F64, run: Run, previous: Size }
+fn Run.hits(self, obstacle: Obstacle) -> Bool {
+  step = @spans - obstacle.spans_after
+  1 <= step < @spans and obstacle.stretch.first <= @position(step) <= obstacle.stretch.last
+}
+
+// Measures gain as a multiple of the gain of one span, were all the spans equal. Then a run's gain
+// has a close lower bound that takes no logarithms. A multiple can overflow, so the search only
+// uses it to pass over runs, and chooses among the rest in decibels.
+data Yardstick { span_meters: F64, loss_db_per_meter: F64 }
+
+fn Yardstick.multiple(self, gain_db: F64) -> F64 {
+  decibels.to_ratio(gain_db - @span_meters * @loss_db_per_meter)
+}
+
+// Returns no more than the multiple of any `spans` spans that add up to `meters`.
+fn Yardstick.least_multiple(self, spans: Int, meters: Int) -> F64 {
+  extra_meters = F64(meters) / F64(spans) - @span_meters
+  F64(spans) * decibels.to_ratio_or_less(extra_meters * @loss_db_per_meter)
+}
+
+// A run is only passed over if it loses by this factor, which is more than floats can be off by.
+const clearly_more = 1.0 + 1e-10
+
+// A way to reach a pin: its total gain, in decibels and by the yardstick, its last run, and the
+// index of the pin where that run starts.
+data Arrival { gain_db: F64, multiple: F64, run: Run, previous: Size }
+
+// Returns the quietest way to reach the pin at index `at`, given those for the pins before it.
+fn quietest_arrival(
+  at: Size,
+  pins: [Pin],
+  arrivals: [Arrival?],
+  stretches: [Stretch],
+  yardstick: Yardstick,
+) -> Arrival? {
+  proved require are_apart(stretches) and at == arrivals.size < pins.size
+  claim if result is some(arrival) { arrival.reaches(at, pins, stretches) }
+
+  // Short runs come first. They're the likeliest to be clear, so they soon set a gain to beat.
+  var best: Arrival? = none, to_beat = F64.infinity(), obstacle: Obstacle? = none
+  for previous in reverse 0..at {
+    invariant if best is some(arrival) { arrival.reaches(at, pins, stretches) }
+
+    spans = pins[at].spans_before - pins[previous].spans_before
+    if spans < 1 { continue }
+    multiple_before = if previous == 0 { 0.0 } else { arrivals[previous]?.multiple else continue }
+    meters = pins[at].position - pins[previous].position
+    if multiple_before + yardstick.least_multiple(spans, meters) > to_beat { continue }
+
+    // Runs from nearby pins end in much the same way, so what blocked one often blocks the next.
+    run = Run.between(pins[previous], pins[at]) else continue
+    if obstacle is some(latest) and run.hits(latest) { continue }
+    if run.last_obstacle(stretches) is some(found) {
+      obstacle = found
+      continue
+    }
+
+    gain_before = arrivals[previous]?.gain_db else decibels.from_ratio(0.0)
+    gain_db = decibels.add(gain_before, run.gain_db(yardstick.loss_db_per_meter))
+    if best is some(known) and known.gain_db < gain_db { continue }
+
+    multiple = yardstick.multiple(gain_db)
+    best = Arrival { gain_db, multiple, run, previous }
+    to_beat = multiple * clearly_more
+  }
+
+  best
+}
 
 // Returns the runs from the first pin to the last that have the least total gain.
 fn quietest_path(pins: [Pin], stretches: [Stretch], loss_db_per_meter: F64) -> List<Run>? {
@@ -156,24 +227,16 @@ fn quietest_path(pins: [Pin], stretches: [Stretch], loss_db_per_meter: F64) -> L
       and runs.sum(run => run.spans) == pins[pins.size - 1].spans_before - pins[0].spans_before
   }
 
-  var arrivals = List.filled<Arrival?>(pins.size, none)
-  for previous, pin in pins {
-    invariant arrivals.size == pins.size and every at, known in arrivals {
+  shore = pins[pins.size - 1]
+  span_meters = F64(shore.position) / F64(shore.spans_before)
+  yardstick = Yardstick { span_meters, loss_db_per_meter }
+  var arrivals = List<Arrival?>()
+  for next in 0..pins.size {
+    invariant arrivals.size == next and every at, known in arrivals {
       if known is some(arrival) { arrival.reaches(at, pins, stretches) }
     }
 
-    gain_before = if previous == 0 {
-      decibels.from_ratio(0.0)
-    } else {
-      arrivals[previous]?.gain_db else continue
-    }
-
-    for next in previous + 1..pins.size {
-      run = Run.between(pin, pins[next]) else continue
-      gain_db = decibels.add(gain_before, run.gain_db(loss_db_per_meter))
-      if arrivals[next] is some(known) and known.gain_db <= gain_db { continue }
-      if run.avoids(stretches) { arrivals[next] = Arrival { gain_db, run, previous } }
-    }
+    arrivals.push(quietest_arrival(next, pins, arrivals, stretches, yardstick))
   }
 
   var path = List<Run>(), at = pins.size - 1

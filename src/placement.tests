@@ -29,6 +29,20 @@ test "a single free meter can hold one repeater" {
   expect positions_of(route, 2) is none
 }
 
+test "the quieter side of a stretch is chosen even if the gains overflow a float" {
+  expect positions_of(route_of(1_000_000, [(100_000, 800_000)]), 1) == some([800_001])
+  expect positions_of(route_of(1_000_000, [(200_000, 900_000)]), 1) == some([199_999])
+}
+
+test "a run never loses clearly to its own gain" (meters: u32, spans: u8, even_meters: u16) {
+  last = Pin { spans_before: 1 + Int(spans), position: 256 + Int(meters) % 9_000_000 }
+  run = Run.between(Pin { spans_before: 0, position: 0 }, last) else panic("there's room")
+  span_meters = F64(each(Int(even_meters), run.short_length))
+  yardstick = Yardstick { span_meters, loss_db_per_meter: each(0.16e-3, 1e-3) }
+  multiple = yardstick.multiple(run.gain_db(yardstick.loss_db_per_meter))
+  expect yardstick.least_multiple(run.spans, last.position) <= multiple * clearly_more
+}
+
 // Returns the least total gain, as a ratio, for each count up to `most` that fits. It tries every
 // allowed multiple of `grid` for every repeater.
 fn model_gains(route: Route, loss: F64, grid: Int, most: Int) -> List<F64> {
