@@ -65,6 +65,14 @@ test "a hundredth of a dB to spare is enough, and a hundredth short isn't" with 
   })
 }
 
+test "a design that only just fails isn't said to be short by nothing" with scenarios {
+  with_tool(() => {
+    weak = "--length 300 --max-voltage 0.5 --avoid 120-170.5 --required-snr 27.372"
+    expect plan(weak).stderr.contains(" is 0.01 dB short")
+    expect plan("{weak} --repeaters 4").stdout.contains("Margin    -0.01 dB")
+  })
+}
+
 // Returns the lines of the table of cost against capacity, without its heading.
 fn tradeoff_rows(output: Str) -> List<Str> {
   lines = output.lines()
