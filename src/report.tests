@@ -100,6 +100,29 @@ test "the tradeoff has 12 of the worthwhile counts, or all if there are fewer, a
   expect rows.size >= min(worthwhile.size, 12)
 }
 
+test "a margin reads as negative just when it is, however near it is to nothing" (seed: u32) {
+  var rng = random.new(seed)
+  var cable = random_equipment(edit rng)
+  signals = Study.of(cable).designs.map(design => design.quality.snr_db)
+  count = signals.find_max_by(signal => signal) else panic("there's a design")
+  missed_by = F64(rng.below(3) - 1) * F64(10).pow(-9.0 * rng.float())
+  cable.optics.required_snr_db = signals[count] + missed_by
+  study = Study.of(cable)
+  is_weak = missed_by > 0.0
+
+  shown = Report.of(study, count, true)
+  expect (number_in(line_of(shown.text, "Margin"), 1) < 0.0) == is_weak
+  expect (number_in(rows_of(shown.text, "Repeater ")[count], 4) < 0.0) == is_weak
+  for row in rows_of(shown.text, "Repeaters ") {
+    expect (number_in(row, 2) < 0.0) == row.contains("too weak")
+  }
+
+  for problem in [shown.problem, Report.of(study, none, false).problem] {
+    shortfall = (problem else "").cut_text(" is ").1
+    expect (shortfall is some(words) and number_in(words, 0) > 0.0) == is_weak
+  }
+}
+
 test "a long list of counts is spread from its first to its last" {
   expect spread([1, 2, 3], 3) == [1, 2, 3]
   expect spread([1, 2, 3, 4], 3) == [1, 2, 4]
