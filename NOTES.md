@@ -30,7 +30,7 @@ owner should confirm these choices, since each changes the answer.
   lower one is recommended.
 - Counts are tried from none upward, until another repeater has no room, can't be powered or would
   raise the noise. `--repeaters` refuses a count beyond that.
-- A margin of exactly 0 dB is enough.
+- A margin of exactly 0 dB is enough. One that's below it is shown as at least 0.01 dB short.
 - Light is in whole nanowatts and current in whole milliamps, and the feed's needs are rounded up.
   So a light that would leave under 2 mV, and a microwatt for each repeater, may count as over the
   limit.

@@ -68,6 +68,7 @@ fn summary(cable: Cable, design: Design) -> Text {
   longest = spans.max() else panic("a layout has a span")
   quality = design.quality
   light = "{Millionths.units(design.light)} mW ({db(optics.dbm(design.light))} dBm) per channel"
+  required = db(cable.optics.required_snr_db)
   noise = "{db(quality.over_noise_db)} dB over noise"
   distortion = if quality.over_distortion_db.is_finite() {
     "{db(quality.over_distortion_db)} dB over distortion"
@@ -81,7 +82,7 @@ fn summary(cable: Cable, design: Design) -> Text {
     Spans     {spans.size}, of {km(shortest)} to {km(longest)} km, over {km(cable.route.length)} km
     Light     {light}, {limit_words(design.light_limit)}
     Signal    {db(quality.snr_db)} dB ({noise}, {distortion})
-    Margin    {db(quality.margin_db)} dB over the {db(cable.optics.required_snr_db)} dB required
+    Margin    {margin(quality.margin_db)} dB over the {required} dB required
     Feed      {feed_words(cable, design)}
 
     """
@@ -118,7 +119,7 @@ fn span_table(cable: Cable, design: Design) -> Text {
       km(position),
       km(span),
       db(F64(span) * cable.optics.loss_db_per_meter),
-      db(qualities[index].margin_db),
+      margin(qualities[index].margin_db),
     ])
   }
 
@@ -161,7 +162,7 @@ fn tradeoff_row(design: Design) -> List<Text> {
   [
     "{design.layout.repeaters()}",
     db(optics.dbm(design.light)),
-    db(design.quality.margin_db),
+    margin(design.quality.margin_db),
     "{volts(design.feed.millivolts())}",
     terabits(design),
     millions(design.dollars),
@@ -188,7 +189,7 @@ fn shortfall(study: Study) -> Text {
 }
 
 fn gap(design: Design) -> Text {
-  "is {db(-design.quality.margin_db)} dB short of the required signal"
+  "is {shortage(design.quality.margin_db)} dB short of the required signal"
 }
 
 fn shortfall_cause(study: Study, nearest: Design) -> Text {
@@ -206,6 +207,13 @@ fn km(meters: Int) -> Text { "{Thousandths.units(meters)}" }
 fn db(value: F64) -> Text { value.to_fixed(2) }
 fn millions(dollars: Int) -> Text { (F64(dollars) / 1e6).to_fixed(2) }
 fn terabits(design: Design) -> Text { (F64(design.megabits_per_second) / 1e6).to_fixed(2) }
+
+// A negative margin is shown as at least a hundredth short, since 0.00 dB would be enough.
+fn shortage(margin_db: F64) -> Text { db(max(-margin_db, 0.01)) }
+
+fn margin(margin_db: F64) -> Text {
+  if margin_db < 0.0 { "-{shortage(margin_db)}" } else { db(margin_db) }
+}
 
 // This rounds up, so that a feed is never shown as lower than it is.
 fn volts(millivolts: Int) -> Int { millivolts.ceil_div(1000) }

@@ -16,6 +16,11 @@ fn shows(line: Str, index: Int, value: F64) -> Bool {
   number_in(line, index).is_near(value, 0.00501)
 }
 
+// The same, except that a margin just below zero has to be shown as a hundredth short.
+fn shows_margin(line: Str, index: Int, margin_db: F64) -> Bool {
+  shows(line, index, if -0.01 < margin_db < 0.0 { -0.01 } else { margin_db })
+}
+
 // True if that number is `millivolts`, rounded up to a volt.
 fn shows_volts(line: Str, index: Int, millivolts: Int) -> Bool {
   0.0 <= number_in(line, index) * 1000.0 - F64(millivolts) < 1000.0
@@ -43,7 +48,7 @@ test "a design is printed with its own figures and positions" (seed: u32) {
   expect number_in(line_of(text, "Light"), 1).is_near(F64(design.light) / 1e6, 1e-9)
   expect line_of(text, "Light").contains(design.light_limit.name)
   expect shows(line_of(text, "Signal"), 1, design.quality.snr_db)
-  expect shows(line_of(text, "Margin"), 1, design.quality.margin_db)
+  expect shows_margin(line_of(text, "Margin"), 1, design.quality.margin_db)
   expect shows(line_of(text, "Margin"), 5, cable.optics.required_snr_db)
   if count > 0 {
     total = line_of(text, "Feed")
@@ -59,7 +64,7 @@ test "a design is printed with its own figures and positions" (seed: u32) {
 
   rows = rows_of(text, "Repeater ")
   ends = design.layout.positions + [cable.route.length]
-  expect rows.size == count + 1 and shows(rows[count], 4, design.quality.margin_db)
+  expect rows.size == count + 1 and shows_margin(rows[count], 4, design.quality.margin_db)
   for index, row in rows {
     expect number_in(row, 1).is_near(F64(ends[index]) / 1000.0, 1e-9)
   }
@@ -74,7 +79,7 @@ test "each row of the tradeoff has its own count's figures and remarks" (seed: u
     row = rows[count]
     expect number_in(row, 0) == F64(count)
     expect shows(row, 1, 10.0 * (F64(design.light) / 1e6).log10())
-    expect shows(row, 2, design.quality.margin_db)
+    expect shows_margin(row, 2, design.quality.margin_db)
     expect shows_volts(row, 3, design.feed.millivolts())
     expect shows(row, 4, F64(design.megabits_per_second) / 1e6)
     expect shows(row, 5, F64(design.dollars) / 1e6)
