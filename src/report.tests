@@ -143,6 +143,7 @@ test "a design that carries nothing has no cost per Tb/s" {
   cable.optics.coding_gap_db = 50.0
   rows = rows_of(Report.of(Study.of(cable), none, false).text, "Repeaters ")
   expect rows.size == 1 and rows[0].words().get(6) == "-"
+  expect not rows[0].contains("best value")
 }
 
 test "a refusal blames the end of the study only if more repeaters might have helped" {
