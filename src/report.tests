@@ -105,6 +105,34 @@ test "the tradeoff has 12 of the worthwhile counts, or all if there are fewer, a
   expect rows.size >= min(worthwhile.size, 12)
 }
 
+test "the best value works, carries something, and costs the least for what it carries" (
+  seed: u32,
+  carries_little: Bool,
+) {
+  var rng = random.new(seed)
+  var cable = random_equipment(edit rng)
+  if carries_little {
+    cable.optics.fiber_pairs = 1
+    cable.optics.channels = 1
+    cable.optics.symbols_per_second = 1e9
+    cable.optics.noise_figure_db += 25.0
+    cable.optics.required_snr_db = 0.0
+    cable.optics.coding_gap_db = 50.0
+  }
+
+  study = Study.of(cable)
+  useful = study.designs.filter(it => it.quality.margin_db >= 0.0 and it.megabits_per_second > 0)
+  rows = rows_of(Report.of(study, 0, true).text, "Repeaters ")
+  expect rows.count(row => row.contains("best value")) == min(useful.size, 1)
+  if rows.find_where(row => row.contains("best value")) is some(count) {
+    best = study.designs[count]
+    expect best.quality.margin_db >= 0.0 and best.megabits_per_second > 0
+    for other in useful {
+      expect best.dollars * other.megabits_per_second <= other.dollars * best.megabits_per_second
+    }
+  }
+}
+
 test "a margin reads as negative just when it is, however near it is to nothing" (seed: u32) {
   var rng = random.new(seed)
   var cable = random_equipment(edit rng)
