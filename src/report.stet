@@ -130,8 +130,7 @@ fn span_table(cable: Cable, design: Design) -> Text {
 // it has a sample of those that are worth paying for.
 fn tradeoff(study: Study, lists_all: Bool) -> Text {
   worthwhile = study.worthwhile_counts()
-  best_value =
-    worthwhile.min_by(count => study.designs[count].dollars_per_terabit() else F64.infinity())
+  best_value = best_value_count(study.designs)
   var rows: List<List<Text>> = [
     ["Repeaters", "Light dBm", "Margin dB", "Feed V", "Tb/s", "Cost $M", "$k per Tb/s"],
   ]
@@ -148,6 +147,16 @@ fn tradeoff(study: Study, lists_all: Bool) -> Text {
   }
 
   "Cost against capacity\n{unicode.format_table(rows, [:right; 7])}{extent(study)}\n"
+}
+
+// Returns the count that costs least per Tb/s, or none if no design works and carries something.
+fn best_value_count(designs: [Design]) -> Size? {
+  var prices = List<(F64, Size)>()
+  for count, design in designs {
+    if design.dollars_per_terabit() is some(price) { prices.push((price, count)) }
+  }
+
+  prices.min_by(((price, _)) => price)?.1
 }
 
 const sample_rows = 12
