@@ -69,8 +69,8 @@ planning. It leaves out aging, repairs, gain ripple and the power that noise tak
 - No repeater sits in a stretch that was given to `--avoid`. The search for positions always ends,
   and never proposes such a place. Its answer is still checked on every run, and it's proved to
   pass.
-- Every design's feed from one shore is within the voltage and current limits, and covers the
-  conductor, the earth potential and every repeater, with no rounding in its favor.
+- Every design's feed from one shore is within the voltage and current limits, and in total covers
+  the conductor, the earth potential and every repeater, with no rounding in its favor.
 - A design's signal, margin and capacity are worked out from its own positions, and from the light
   that its feed covers. The margin is the signal less `--required-snr`.
 - That light is the one that the model calls clearest, unless the voltage holds it back. Then no
@@ -83,7 +83,8 @@ planning. It leaves out aging, repairs, gain ripple and the power that noise tak
   count.
 - The design that's picked for printing is the recommended one, or the one that `--repeaters` asks
   for. Only the best gets the verdict "Recommended". The report names a problem just when the count
-  that was asked for doesn't work, or if none was asked for, when no count does.
+  that was asked for is too weak or wasn't tried, or if none was asked for, when no count that was
+  tried works.
 
 The proofs are about runs that finish. Outside the search for positions, they don't rule out a
 crash. They don't cover running out of memory.
@@ -96,5 +97,9 @@ crash. They don't cover running out of memory.
   does better once a repeater has raised the noise.
 - The formulas for noise, distortion, capacity and cost, against a plain version of the table above
   on generated equipment. The model hasn't been compared with a real cable.
-- Reading the options' text, and their ranges, defaults and optical units.
+- How the feed's voltage divides among the conductor, the repeaters and the earth potential.
+- Reading the options' text, and their ranges and defaults.
+- That the loss, noise figure, distortion, symbol rate, coding gap, `--max-light` and prices reach
+  the model as they were entered.
 - Wording and printing the figures, the choice of rows and remarks in the tradeoff, and exit codes.
+- That a thousand stretches take seconds.
