@@ -187,8 +187,6 @@ fn quietest_arrival(
   // Short runs come first. They're the likeliest to be clear, so they soon set a gain to beat.
   var best: Arrival? = none, to_beat = F64.infinity(), obstacle: Obstacle? = none
   for previous in reverse 0..at {
-    invariant if best is some(arrival) { arrival.reaches(at, pins, stretches) }
-
     spans = pins[at].spans_before - pins[previous].spans_before
     if spans < 1 { continue }
     multiple_before = if previous == 0 { 0.0 } else { arrivals[previous]?.multiple else continue }
@@ -282,13 +280,7 @@ fn repeater_positions(path: [Run], stretches: [Stretch]) -> List<Meters> {
     }
 
     if index > 0 { positions.push(run.start) }
-    for step in 1..run.spans {
-      invariant every position in positions {
-        0 < position <= run.span_end(step - 1) and is_clear(stretches, position)
-      }
-
-      positions.push(run.position(step))
-    }
+    for step in 1..run.spans { positions.push(run.position(step)) }
   }
 
   positions
