@@ -142,6 +142,8 @@ test "a mistake in an option is named, and nothing is planned" with scenarios {
     ("--distortion", "-1"),
     ("--max-voltage", "-1"),
     ("--repeaters", "-1"),
+    ("--aging", "0.11"),
+    ("--aging", "nan"),
     ("--avoid", "30"),
     ("--avoid", "30-20"),
     ("--avoid", "-5-20"),
@@ -197,5 +199,36 @@ test "what's printed keeps the spec's rules" (
 
     expect total == length
     expect spans * 1000 == thousandths(words_of_line(output, "Recommended").get(1)) + 1000
+  })
+}
+
+test "an aged cable is planned just as a new one with that loss, and says so" with scenarios {
+  with_tool(() => {
+    // Two layouts tie on this route, and as floats, 0.184 + 0.018 isn't quite 0.202.
+    route = "--length 600 --max-voltage 15 --avoid 270-290 --avoid 400-420 --all"
+    aged = plan("{route} --loss 0.184 --aging 0.018").stdout
+    expect aged.lines()[1] == "Basis     end of life, with 10.80 dB of aging and 0 repairs"
+    expect aged.contains("\nCost against capacity at end of life\n")
+
+    shared = aged.lines().filter(line => not line.starts_with("Basis"))
+    expect shared.map(line => line.trim_suffix(" at end of life"))
+      == plan("{route} --loss 0.202").stdout.lines()
+  })
+}
+
+test "a signal that's too weak only once it has aged is refused at end of life" with scenarios {
+  with_tool(() => {
+    short = "--length 300 --max-voltage 0.5 --required-snr 27"
+    expect plan(short).exit_code == 0
+
+    weak = "is 0.18 dB short of the required signal at end of life"
+    expect plan("{short} --aging 0.01") == refusal(
+      1,
+      "no design works: the nearest has 4 repeaters and {weak}, "
+        + "with spans of up to 60.000 km and its light limited by the voltage",
+    )
+
+    shown = plan("{short} --aging 0.01 --repeaters 4")
+    expect shown.exit_code == 1 and shown.stderr == "repeaters: this design {weak}\n"
   })
 }

@@ -5,6 +5,7 @@ import ./feed { Supply }
 import ./optics { Channels, FiberPairs, Optics }
 import ./planner { Cable, Dollars, Study }
 import ./route { Meters, Route, Stretch }
+import ./wear { Wear }
 
 type Thousandths = Decimal(3)
 type Hundredths = Decimal(2)
@@ -20,6 +21,7 @@ type Count = Int where it >= 0, "can't be negative"
 type Positive = Thousandths where 0.001 <= it <= 100, "has to be from 0.001 to 100"
 type Watts = Thousandths where 0 <= it <= 1000, "has to be from 0 to 1000 W"
 type VoltsPerKm = Thousandths where 0 <= it <= 100, "has to be from 0 to 100 V/km"
+type Aging = F64 where 0.0 <= it <= 0.1, "has to be from 0 to 0.1 dB/km"
 
 // Chooses the repeater positions and the light power that give an undersea cable the most capacity
 // that one shore can power.
@@ -41,6 +43,7 @@ pub data Options {
   max_current: Positive = 1.5,        // the most current that the cable may carry
   overhead: Watts = 5,                // what a repeater draws apart from making light
   earth_potential: VoltsPerKm = 0.1,  // the allowance for magnetic storms
+  aging: Aging = 0.0,                 // the loss that the fiber gains over its life
   cable_cost: Dollars = 20_000,       // the cost of a kilometer of laid cable
   repeater_cost: Dollars = 400_000,   // the cost of a repeater
   repeaters: Count?,                  // show the design with this many repeaters
@@ -65,6 +68,7 @@ pub Options is cli.Cli {
   max_current as "--max-current AMPS",
   overhead as "--overhead WATTS",
   earth_potential as "--earth-potential V/KM",
+  aging as "--aging DB/KM",
   cable_cost as "--cable-cost DOLLARS",
   repeater_cost as "--repeater-cost DOLLARS"
 }
@@ -130,6 +134,7 @@ pub fn Options.cable(self) -> Cable {
       milliohms_per_km: @resistance.units,
       earth_millivolts_per_km: @earth_potential.units,
     },
+    wear: Wear { aging_db_per_km: @aging },
     efficiency: @efficiency.units,
     overhead_milliwatts: @overhead.units,
     dollars_per_km: @cable_cost,

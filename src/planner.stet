@@ -1,9 +1,11 @@
-// Designs a cable for each repeater count, and recommends the one that carries the most data.
+// Designs a cable for each repeater count, and recommends the one that carries the most data at the
+// end of its life.
 import ./decibels
 import ./feed { Circuit, Efficiency, Feed, Nanowatts, Overhead, Repeater, Supply }
 import ./optics { Chain, Optics, Quality }
 import ./placement
 import ./route { Layout, Route, max_length }
+import ./wear { Wear }
 
 pub type Dollars = Int where 0 <= it <= 1_000_000_000
 
@@ -12,6 +14,7 @@ pub data Cable {
   route: Route,
   optics: Optics,
   supply: Supply,
+  wear: Wear,
   efficiency: Efficiency,
   overhead_milliwatts: Overhead,
   dollars_per_km: Dollars,
@@ -36,10 +39,25 @@ pub fn Cable.circuit(self, repeaters: Size) -> Circuit {
   Circuit { supply: @supply, repeater, repeaters, length: @route.length }
 }
 
+fn Cable.aged_loss(self) -> F64 { @wear.aged_loss(@optics.loss_db_per_meter) }
+
+// Returns the gain that each span needs at end of life.
+pub fn Cable.gains_db(self, layout: Layout) -> List<F64> {
+  loss = @aged_loss()
+  layout.spans().map(span => F64(span) * loss)
+}
+
+// Returns the sum of those gains, which the noise is in proportion to.
+pub fn Cable.total_gain_db(self, layout: Layout) -> F64 {
+  var total = decibels.from_ratio(0.0)
+  for gain_db in @gains_db(layout) { total = decibels.add(total, gain_db) }
+  total
+}
+
 // What keeps a design's light from being stronger.
 pub type LightLimit = distortion | amplifier | voltage
 
-// The best that a cable can do with some number of repeaters.
+// The best that a cable can do with some number of repeaters, at end of life.
 pub data Design {
   layout: Layout,
   light: Nanowatts,  // In each channel, as it leaves an amplifier.
@@ -76,10 +94,7 @@ pub spec fn Cable.supports(self, design: Design) -> Bool {
 
 // The whole path of the light, as claims see it.
 pub spec fn Cable.chain(self, layout: Layout) -> Chain {
-  Chain {
-    spans: layout.positions.size + 1,
-    total_gain_db: placement.total_gain_db(layout, @optics.loss_db_per_meter),
-  }
+  Chain { spans: layout.positions.size + 1, total_gain_db: @total_gain_db(layout) }
 }
 
 // True if the design's signal, margin and capacity are those of its own layout and light.
@@ -107,8 +122,7 @@ fn Cable.design(self, layout: Layout) -> Design? {
   claim if result is none { not @circuit(layout.positions.size).has_room_for(1) }
 
   repeaters = layout.repeaters()
-  total_gain_db = placement.total_gain_db(layout, @optics.loss_db_per_meter)
-  chain = Chain { spans: repeaters + 1, total_gain_db }
+  chain = Chain { spans: repeaters + 1, total_gain_db: @total_gain_db(layout) }
   circuit = @circuit(repeaters)
   clearest = @optics.clearest_light(chain)
   light = try circuit.most_light(clearest)
@@ -127,8 +141,8 @@ fn Cable.design(self, layout: Layout) -> Design? {
 // Returns the signal's quality after each span. The last is at the receiving shore.
 pub fn Cable.qualities(self, design: Design) -> List<Quality> {
   var qualities = List<Quality>(), total_gain_db = decibels.from_ratio(0.0)
-  for index, span in design.layout.spans() {
-    total_gain_db = decibels.add(total_gain_db, F64(span) * @optics.loss_db_per_meter)
+  for index, gain_db in @gains_db(design.layout) {
+    total_gain_db = decibels.add(total_gain_db, gain_db)
     qualities.push(@optics.quality(Chain { spans: index + 1, total_gain_db }, design.light))
   }
 
@@ -169,15 +183,14 @@ pub fn Study.of(cable: Cable) -> Study {
   // The study stops only for the reason that it gives.
   claim if result.end != :no_power {
     last = result.designs[result.designs.size - 1].layout
-    per_meter = cable.optics.loss_db_per_meter
-    match placement.add_repeater(last, per_meter) {
+    match placement.add_repeater(last, cable.aged_loss()) {
       none => result.end == :no_room
-      some(next) => result.end == :more_noise
-        and placement.total_gain_db(next, per_meter) >= placement.total_gain_db(last, per_meter)
+      some(next) =>
+        result.end == :more_noise and cable.total_gain_db(next) >= cable.total_gain_db(last)
     }
   }
 
-  loss = cable.optics.loss_db_per_meter
+  loss = cable.aged_loss()
   var designs = List<Design>(), layout = Layout.without_repeaters(cable.route)
   loop {
     invariant layout.positions.size == designs.size
@@ -194,7 +207,7 @@ pub fn Study.of(cable: Cable) -> Study {
 
     designs.push(design)
     next = placement.add_repeater(layout, loss) else return Study { cable, designs, end: :no_room }
-    if placement.total_gain_db(next, loss) >= placement.total_gain_db(layout, loss) {
+    if cable.total_gain_db(next) >= cable.total_gain_db(layout) {
       return Study { cable, designs, end: :more_noise }
     }
 

@@ -21,7 +21,8 @@ pub fn Report.of(study: Study, count: Int?, lists_all: Bool) -> Report {
 
   var text = describe(study, design)
   if lists_all or study.recommended() is not none { text.add("\n{tradeoff(study, lists_all)}") }
-  Report { text, problem: if design.has_margin() { none } else { "this design {gap(design)}" } }
+  problem: Text? = if design.has_margin() { none } else { "this design {gap(study.cable, design)}" }
+  Report { text, problem }
 }
 
 fn design_to_show(study: Study, count: Int?) -> read Design? {
@@ -59,7 +60,21 @@ fn describe(study: Study, design: Design) -> Text {
   proved require study.has(design)
 
   title = "{verdict(study, design).title}: {repeaters(design.layout.repeaters())}"
-  "{title}\n{summary(study.cable, design)}\n{span_table(study.cable, design)}"
+  cable = study.cable
+  var text = "{title}\n"
+  if cable.wear.is_expected() { text.add("Basis     {basis_words(cable)}\n") }
+  text.add(summary(cable, design))
+  "{text}\n{span_table(cable, design)}"
+}
+
+fn basis_words(cable: Cable) -> Text {
+  aging_db = cable.wear.aging_db_per_km * (F64(cable.route.length) / 1000.0)
+  "end of life, with {db(aging_db)} dB of aging and 0 repairs"
+}
+
+// Returns the words that follow a heading or a refusal to say when it applies, if that matters.
+fn when_words(cable: Cable) -> Str {
+  if cable.wear.is_expected() { " at end of life" } else { "" }
 }
 
 fn summary(cable: Cable, design: Design) -> Text {
@@ -111,6 +126,7 @@ fn feed_words(cable: Cable, design: Design) -> Text {
 fn span_table(cable: Cable, design: Design) -> Text {
   var rows: List<List<Text>> = [["Repeater", "Position km", "Span km", "Gain dB", "Margin dB"]]
   qualities = cable.qualities(design)
+  gains_db = cable.gains_db(design.layout)
   var position = 0
   for index, span in design.layout.spans() {
     position += span
@@ -118,7 +134,7 @@ fn span_table(cable: Cable, design: Design) -> Text {
       if index < design.layout.repeaters() { "{index + 1}" } else { "shore" },
       km(position),
       km(span),
-      db(F64(span) * cable.optics.loss_db_per_meter),
+      db(gains_db[index]),
       margin(qualities[index].margin_db),
     ])
   }
@@ -146,7 +162,8 @@ fn tradeoff(study: Study, lists_all: Bool) -> Text {
     rows.push(row)
   }
 
-  "Cost against capacity\n{unicode.format_table(rows, [:right; 7])}{extent(study)}\n"
+  heading = "Cost against capacity{when_words(study.cable)}"
+  "{heading}\n{unicode.format_table(rows, [:right; 7])}{extent(study)}\n"
 }
 
 // Returns the count that costs least per Tb/s, or none if no design works and carries something.
@@ -194,11 +211,12 @@ fn shortfall(study: Study) -> Text {
   nearest = study.designs.max_by(design => design.quality.margin_db)
     else panic("a cable without repeaters needs no power, so it's always studied")
   count = repeaters(nearest.layout.repeaters())
-  "no design works: the nearest has {count} and {gap(nearest)}, {shortfall_cause(study, nearest)}"
+  cause = shortfall_cause(study, nearest)
+  "no design works: the nearest has {count} and {gap(study.cable, nearest)}, {cause}"
 }
 
-fn gap(design: Design) -> Text {
-  "is {shortage(design.quality.margin_db)} dB short of the required signal"
+fn gap(cable: Cable, design: Design) -> Text {
+  "is {shortage(design.quality.margin_db)} dB short of the required signal{when_words(cable)}"
 }
 
 fn shortfall_cause(study: Study, nearest: Design) -> Text {

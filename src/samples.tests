@@ -4,6 +4,7 @@ import ./feed { Supply }
 import ./optics { Optics }
 import ./planner { Cable }
 import ./route { Route, Stretch }
+import ./wear { Wear }
 
 pub const pacific = Cable {
   route: Route { length: 9_000_000, forbidden: [] },
@@ -24,6 +25,7 @@ pub const pacific = Cable {
     milliohms_per_km: 1000,
     earth_millivolts_per_km: 100,
   },
+  wear: Wear {},
   efficiency: 300,
   overhead_milliwatts: 5000,
   dollars_per_km: 20_000,
@@ -54,6 +56,7 @@ pub fn random_equipment(edit rng: random.Rng) -> Cable {
       milliohms_per_km: 1 + rng.below(3000),
       earth_millivolts_per_km: rng.below(300),
     },
+    wear: Wear {},
     efficiency: 10 + rng.below(1000),
     overhead_milliwatts: rng.below(20_000),
     dollars_per_km: rng.below(50_000),

@@ -1,0 +1,18 @@
+type Millionths = Decimal(6)
+
+fn typed(millionths: Int) -> F64 {
+  "{Millionths.units(millionths)}".to_float() else panic("that's a number")
+}
+
+test "an aged loss is exactly what a planner would type for the sum" (a: u32, b: u32) {
+  loss = 1 + Int(a) % 1_000_000
+  aging = Int(b) % 100_001
+  expect Wear { aging_db_per_km: typed(aging) }.aged_loss(typed(loss) / 1000.0)
+    == typed(loss + aging) / 1000.0
+}
+
+test "no aging changes no loss, and the least aging doesn't lower one" {
+  loss = each(1e-300, 1e-3 / 3.0, 1e-3)
+  expect Wear {}.aged_loss(loss) == loss
+  expect Wear { aging_db_per_km: 1e-300 }.aged_loss(loss) >= loss
+}
