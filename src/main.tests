@@ -144,6 +144,9 @@ test "a mistake in an option is named, and nothing is planned" with scenarios {
     ("--repeaters", "-1"),
     ("--aging", "0.11"),
     ("--aging", "nan"),
+    ("--repairs", "1.5"),
+    ("--repairs", "201"),
+    ("--repair-loss", "nan"),
     ("--avoid", "30"),
     ("--avoid", "30-20"),
     ("--avoid", "-5-20"),
@@ -230,5 +233,24 @@ test "a signal that's too weak only once it has aged is refused at end of life" 
 
     shown = plan("{short} --aging 0.01 --repeaters 4")
     expect shown.exit_code == 1 and shown.stderr == "repeaters: this design {weak}\n"
+  })
+}
+
+test "repairs raise the gains of the longest spans, and move no repeater" with scenarios {
+  with_tool(() => {
+    route = "--length 500 --max-voltage 0.9 --avoid 180-290 --repeaters 6"
+    repaired = plan("{route} --repairs 3 --repair-loss 2.5").stdout.lines()
+    expect repaired[1] == "Basis     end of life, with 0.00 dB of aging and 3 repairs"
+
+    heading = repaired.find("Repeater  Position km  Span km  Repairs  Gain dB  Margin dB")
+      else panic("no table")
+    rows = repaired[heading + 1..heading + 8].map(row => row.words().list())
+    expect rows.map(row => row[3]).join(" ") == "0 0 0 1 0 1 1"
+    expect rows.map(row => row[4]).join(" ") == "9.30 9.30 9.30 19.55 10.85 13.35 13.35"
+
+    unrepaired = plan(route).stdout
+    for row in rows {
+      expect words_of_line(unrepaired, "{row[0].pad_start(8)} ")[..3] == row[..3]
+    }
   })
 }

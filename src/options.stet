@@ -5,7 +5,7 @@ import ./feed { Supply }
 import ./optics { Channels, FiberPairs, Optics }
 import ./planner { Cable, Dollars, Study }
 import ./route { Meters, Route, Stretch }
-import ./wear { Wear }
+import ./wear { Repairs, Wear }
 
 type Thousandths = Decimal(3)
 type Hundredths = Decimal(2)
@@ -22,6 +22,7 @@ type Positive = Thousandths where 0.001 <= it <= 100, "has to be from 0.001 to 1
 type Watts = Thousandths where 0 <= it <= 1000, "has to be from 0 to 1000 W"
 type VoltsPerKm = Thousandths where 0 <= it <= 100, "has to be from 0 to 100 V/km"
 type Aging = F64 where 0.0 <= it <= 0.1, "has to be from 0 to 0.1 dB/km"
+type RepairLoss = F64 where 0.0 <= it <= 10.0, "has to be from 0 to 10 dB"
 
 // Chooses the repeater positions and the light power that give an undersea cable the most capacity
 // that one shore can power.
@@ -44,6 +45,8 @@ pub data Options {
   overhead: Watts = 5,                // what a repeater draws apart from making light
   earth_potential: VoltsPerKm = 0.1,  // the allowance for magnetic storms
   aging: Aging = 0.0,                 // the loss that the fiber gains over its life
+  repairs: Repairs = 0,               // the repairs to allow for
+  repair_loss: RepairLoss = 3.0,      // all the loss that one repair adds to its span
   cable_cost: Dollars = 20_000,       // the cost of a kilometer of laid cable
   repeater_cost: Dollars = 400_000,   // the cost of a repeater
   repeaters: Count?,                  // show the design with this many repeaters
@@ -69,6 +72,7 @@ pub Options is cli.Cli {
   overhead as "--overhead WATTS",
   earth_potential as "--earth-potential V/KM",
   aging as "--aging DB/KM",
+  repair_loss as "--repair-loss DB",
   cable_cost as "--cable-cost DOLLARS",
   repeater_cost as "--repeater-cost DOLLARS"
 }
@@ -134,7 +138,7 @@ pub fn Options.cable(self) -> Cable {
       milliohms_per_km: @resistance.units,
       earth_millivolts_per_km: @earth_potential.units,
     },
-    wear: Wear { aging_db_per_km: @aging },
+    wear: Wear { aging_db_per_km: @aging, repairs: @repairs, db_per_repair: @repair_loss },
     efficiency: @efficiency.units,
     overhead_milliwatts: @overhead.units,
     dollars_per_km: @cable_cost,

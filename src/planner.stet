@@ -41,10 +41,12 @@ pub fn Cable.circuit(self, repeaters: Size) -> Circuit {
 
 fn Cable.aged_loss(self) -> F64 { @wear.aged_loss(@optics.loss_db_per_meter) }
 
-// Returns the gain that each span needs at end of life.
+// Returns the gain that each span needs at end of life, for its aged loss and its repairs.
 pub fn Cable.gains_db(self, layout: Layout) -> List<F64> {
   loss = @aged_loss()
-  layout.spans().map(span => F64(span) * loss)
+  spans = layout.spans()
+  repairs = @wear.repairs_by_span(spans)
+  List.filled_by(spans.size, at => F64(spans[at]) * loss + F64(repairs[at]) * @wear.db_per_repair)
 }
 
 // Returns the sum of those gains, which the noise is in proportion to.
@@ -157,6 +159,7 @@ table light_limit(is_short_of_power: Bool, is_at_maximum: Bool) -> LightLimit {
 
 // Why no higher count is worth trying. Once an added repeater raises the noise, so does every later
 // one (see placement.stet), while distortion only grows and each repeater's power only shrinks.
+// With repairs, a later repeater may lower the noise again, but the study stops all the same.
 pub type End = no_room | no_power | more_noise
 
 // A design for each repeater count that's worth trying, from none upward.

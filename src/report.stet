@@ -69,7 +69,8 @@ fn describe(study: Study, design: Design) -> Text {
 
 fn basis_words(cable: Cable) -> Text {
   aging_db = cable.wear.aging_db_per_km * (F64(cable.route.length) / 1000.0)
-  "end of life, with {db(aging_db)} dB of aging and 0 repairs"
+  repairs = cable.wear.repairs.with_noun("repair", "repairs")
+  "end of life, with {db(aging_db)} dB of aging and {repairs}"
 }
 
 // Returns the words that follow a heading or a refusal to say when it applies, if that matters.
@@ -124,23 +125,35 @@ fn feed_words(cable: Cable, design: Design) -> Text {
 
 // Returns a row for each span, named for the repeater or the shore that it ends at.
 fn span_table(cable: Cable, design: Design) -> Text {
-  var rows: List<List<Text>> = [["Repeater", "Position km", "Span km", "Gain dB", "Margin dB"]]
-  qualities = cable.qualities(design)
+  var rows: List<List<Text>> = [
+    ["Repeater", "Position km", "Span km", "Repairs", "Gain dB", "Margin dB"],
+  ]
+
+  spans = design.layout.spans()
+  repairs = cable.wear.repairs_by_span(spans)
   gains_db = cable.gains_db(design.layout)
+  qualities = cable.qualities(design)
   var position = 0
-  for index, span in design.layout.spans() {
+  for index, span in spans {
     position += span
     rows.push([
       if index < design.layout.repeaters() { "{index + 1}" } else { "shore" },
       km(position),
       km(span),
+      "{repairs[index]}",
       db(gains_db[index]),
       margin(qualities[index].margin_db),
     ])
   }
 
-  unicode.format_table(rows, [:right; 5])
+  if cable.wear.repairs == 0 {
+    for edit row in rows { _ = row.remove(repairs_column) }
+  }
+
+  unicode.format_table(rows, [:right; 6])
 }
+
+const repairs_column = 3
 
 // Returns the table of cost against capacity. Unless it `lists_all` the counts that were studied,
 // it has a sample of those that are worth paying for.

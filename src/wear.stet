@@ -1,9 +1,12 @@
 // What a cable goes through between its first day and the end of its life.
+import ./route { Meters }
+
+pub type Repairs = Int where 0 <= it <= 200
 
 // The default is no wear, so that a cable ends its life as it began.
-pub data Wear { aging_db_per_km: F64 = 0.0 }
+pub data Wear { aging_db_per_km: F64 = 0.0, repairs: Repairs = 0, db_per_repair: F64 = 0.0 }
 
-pub fn Wear.is_expected(self) -> Bool { @aging_db_per_km > 0.0 }
+pub fn Wear.is_expected(self) -> Bool { @aging_db_per_km > 0.0 or @repairs > 0 }
 
 // Returns the fiber's loss at end of life. Two layouts can tie so closely that a float's last bit
 // decides between them, so the sum is rounded to be the very number that a planner would have typed
@@ -12,4 +15,29 @@ pub fn Wear.aged_loss(self, new_db_per_meter: F64) -> F64 {
   if @aging_db_per_km == 0.0 { return new_db_per_meter }
   db_per_km = ((new_db_per_meter * 1000.0 + @aging_db_per_km) * 1e14).round() / 1e14
   max(db_per_km / 1000.0, new_db_per_meter)
+}
+
+// Returns how many of the repairs each span gets. A repair multiplies its span's noise, so of all
+// the even ways to share them, this is the one that hurts most.
+pub fn Wear.repairs_by_span(self, spans: [Meters]) -> List<Repairs> {
+  require spans.size >= 1
+  claim result.size == spans.size and result.sum() == @repairs
+
+  // A span gets at most one more than another, and only if it's longer, or as long and earlier.
+  claim every i in 0..spans.size {
+    every j in 0..spans.size {
+      if result[i] > result[j] {
+        result[i] == result[j] + 1 and (spans[i] > spans[j] or (spans[i] == spans[j] and i < j))
+      }
+    }
+  }
+
+  var shares: List<Repairs> = List.filled(spans.size, @repairs / spans.size)
+  left_over = @repairs % spans.size
+  if left_over == 0 { return shares }
+
+  var longest_first = List.filled_by(spans.size, index => index)
+  longest_first.sort_by_int(index => -spans[index])
+  for index in longest_first[..left_over] { shares[index] += 1 }
+  shares
 }

@@ -16,3 +16,17 @@ test "no aging changes no loss, and the least aging doesn't lower one" {
   expect Wear {}.aged_loss(loss) == loss
   expect Wear { aging_db_per_km: 1e-300 }.aged_loss(loss) >= loss
 }
+
+fn shares_of(repairs: Repairs, spans: List<Meters>) -> List<Repairs> {
+  Wear { repairs }.repairs_by_span(spans)
+}
+
+test shares_of {
+  0, [5, 7]       => [0, 0]
+  200, [1]        => [200]
+  6, [5, 9, 7]    => [2, 2, 2]
+  2, [5, 9, 7]    => [0, 1, 1]
+  7, [5, 5, 5]    => [3, 2, 2]
+  6, [5, 6, 5, 6] => [1, 2, 1, 2]
+  3, [5, 6, 5, 6] => [1, 1, 0, 1]
+}
