@@ -31,7 +31,13 @@ pub type Efficiency = Int where 10 <= it <= 10_000
 pub type Overhead = Int where 0 <= it <= 1_000_000
 
 // All that decides the feed, apart from the light power.
-pub data Circuit { supply: Supply, repeater: Repeater, repeaters: Size, length: Meters }
+pub data Circuit {
+  supply: Supply,
+  repeater: Repeater,
+  repeaters: Size,
+  length: Meters,
+  repair_meters: Meters = 0,  // What repairs have added. It has resistance, but no earth potential.
+}
 
 // What one shore has to supply when it feeds the whole cable. A cable without repeaters isn't fed.
 pub data Feed {
@@ -56,7 +62,7 @@ pub spec fn Circuit.has_spare(
   spare: Int,
 ) -> Bool {
   supplied = millivolts * milliamps * 1_000_000
-  heat = milliamps * milliamps * @supply.milliohms_per_km * @length
+  heat = milliamps * milliamps * @supply.milliohms_per_km * (@length + @repair_meters)
   earth = milliamps * @supply.earth_millivolts_per_km * @length * 1000
   overhead = @repeaters * (@repeater.overhead_milliwatts * 1000 + spare) * 1_000_000
   emitted = @repeaters * @repeater.signals * light * 1000
@@ -88,7 +94,7 @@ pub fn Circuit.feed(self, light: Nanowatts) -> Feed {
 
   if @repeaters == 0 { return Feed {} }
   microwatts = @repeaters * @repeater.microwatts(light)
-  microohms = @supply.milliohms_per_km * @length
+  microohms = @supply.milliohms_per_km * (@length + @repair_meters)
   milliamps = best_milliamps(microwatts, microohms, @supply.max_milliamps)
   feed = Feed {
     milliamps,

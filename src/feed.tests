@@ -28,6 +28,16 @@ test "a limit on the current raises the voltage" {
   expect circuit.feed(1_000_000).millivolts() == 4_500_000 + 18_000_000 + 900_000
 }
 
+test "repair cable adds resistance, and no earth potential" {
+  // Four times the resistance halves the best current.
+  expect Circuit { ..pacific, repair_meters: 27_000_000 }.feed(1_000_000) == Feed {
+    milliamps: 500,
+    conductor_millivolts: 18_000_000,
+    repeater_millivolts: 18_000_000,
+    earth_millivolts: 900_000,
+  }
+}
+
 test "the light may use the last millivolt, and no more" {
   expect pacific.most_light(700_000) == 700_000
   expect pacific.most_light(5_000_000) == 1_000_000

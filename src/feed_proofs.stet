@@ -7,7 +7,8 @@ proof fn drops_cover_the_power(circuit: Circuit, light: Int, microwatts_each: In
   spec current = feed.milliamps
   spec count = circuit.repeaters
   spec for_light = microwatts_each - circuit.repeater.overhead_milliwatts * 1000
-  spec conductor = current * circuit.supply.milliohms_per_km * circuit.length
+  spec conductor =
+    current * circuit.supply.milliohms_per_km * (circuit.length + circuit.repair_meters)
   spec earth = circuit.supply.earth_millivolts_per_km * circuit.length
   spec millivolts = feed.conductor_millivolts + feed.repeater_millivolts + feed.earth_millivolts
 
@@ -32,7 +33,7 @@ proof fn drops_are_least(
 ) {
   spec current = feed.milliamps
   spec microwatts = circuit.repeaters * microwatts_each
-  spec microohms = circuit.supply.milliohms_per_km * circuit.length
+  spec microohms = circuit.supply.milliohms_per_km * (circuit.length + circuit.repair_meters)
   spec for_light = microwatts_each - circuit.repeater.overhead_milliwatts * 1000
   spec earth = circuit.supply.earth_millivolts_per_km * circuit.length
 
@@ -95,6 +96,7 @@ proof fn balanced_current_is_best(current: Int, other: Int, microwatts: Int, mic
 // more.
 pub proof fn more_repeaters_have_no_room(fewer: Circuit, more: Circuit, light: Nanowatts) {
   require more.supply == fewer.supply, more.repeater == fewer.repeater, more.length == fewer.length
+  require more.repair_meters == fewer.repair_meters
   require more.repeaters >= fewer.repeaters, not fewer.has_room_for(1)
   claim not more.has_room_for(light)
 

@@ -147,6 +147,7 @@ test "a mistake in an option is named, and nothing is planned" with scenarios {
     ("--repairs", "1.5"),
     ("--repairs", "201"),
     ("--repair-loss", "nan"),
+    ("--repair-cable", "1.0005"),
     ("--avoid", "30"),
     ("--avoid", "30-20"),
     ("--avoid", "-5-20"),

@@ -23,6 +23,7 @@ type Watts = Thousandths where 0 <= it <= 1000, "has to be from 0 to 1000 W"
 type VoltsPerKm = Thousandths where 0 <= it <= 100, "has to be from 0 to 100 V/km"
 type Aging = F64 where 0.0 <= it <= 0.1, "has to be from 0 to 0.1 dB/km"
 type RepairLoss = F64 where 0.0 <= it <= 10.0, "has to be from 0 to 10 dB"
+type RepairCable = Thousandths where 0 <= it <= 100, "has to be from 0 to 100 km"
 
 // Chooses the repeater positions and the light power that give an undersea cable the most capacity
 // that one shore can power.
@@ -47,6 +48,7 @@ pub data Options {
   aging: Aging = 0.0,                 // the loss that the fiber gains over its life
   repairs: Repairs = 0,               // the repairs to allow for
   repair_loss: RepairLoss = 3.0,      // all the loss that one repair adds to its span
+  repair_cable: RepairCable = 10,     // the cable that one repair adds
   cable_cost: Dollars = 20_000,       // the cost of a kilometer of laid cable
   repeater_cost: Dollars = 400_000,   // the cost of a repeater
   repeaters: Count?,                  // show the design with this many repeaters
@@ -73,6 +75,7 @@ pub Options is cli.Cli {
   earth_potential as "--earth-potential V/KM",
   aging as "--aging DB/KM",
   repair_loss as "--repair-loss DB",
+  repair_cable as "--repair-cable KM",
   cable_cost as "--cable-cost DOLLARS",
   repeater_cost as "--repeater-cost DOLLARS"
 }
@@ -119,6 +122,11 @@ pub fn Options.cable(self) -> Cable {
     and result.overhead_milliwatts == @overhead.units
   claim identical(result.optics.required_snr_db, @required_snr)
 
+  // The wear is what was entered.
+  claim result.wear.repairs == @repairs and result.wear.meters_per_repair == @repair_cable.units
+  claim identical(result.wear.aging_db_per_km, @aging)
+    and identical(result.wear.db_per_repair, @repair_loss)
+
   Cable {
     route: Route { length: @length.units, forbidden: @avoid.map(range => range.stretch) },
     optics: Optics {
@@ -138,7 +146,12 @@ pub fn Options.cable(self) -> Cable {
       milliohms_per_km: @resistance.units,
       earth_millivolts_per_km: @earth_potential.units,
     },
-    wear: Wear { aging_db_per_km: @aging, repairs: @repairs, db_per_repair: @repair_loss },
+    wear: Wear {
+      aging_db_per_km: @aging,
+      repairs: @repairs,
+      db_per_repair: @repair_loss,
+      meters_per_repair: @repair_cable.units,
+    },
     efficiency: @efficiency.units,
     overhead_milliwatts: @overhead.units,
     dollars_per_km: @cable_cost,

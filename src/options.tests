@@ -5,7 +5,7 @@ test "every option reaches the cable in the right unit" {
     + " --max-voltage 5.5 --avoid 0.25-0.5 --fiber-pairs 6 --channels 7 --symbol-rate 8"
     + " --max-light 0.9 --required-snr 10 --coding-gap 11 --resistance 1.2 --max-current 1.3"
     + " --overhead 14 --earth-potential 0.15 --cable-cost 16 --repeater-cost 17"
-    + " --aging 0.018 --repairs 19 --repair-loss 2.5"
+    + " --aging 0.018 --repairs 19 --repair-loss 2.5 --repair-cable 0.021"
   cable = cli.parse<Options>("repeaters", arguments.words().list()).cable()
   expect cable == Cable {
     route: Route { length: 1001, forbidden: [Stretch { first: 250, last: 500 }] },
@@ -26,7 +26,7 @@ test "every option reaches the cable in the right unit" {
       milliohms_per_km: 1200,
       earth_millivolts_per_km: 150,
     },
-    wear: Wear { aging_db_per_km: 0.018, repairs: 19, db_per_repair: 2.5 },
+    wear: Wear { aging_db_per_km: 0.018, repairs: 19, db_per_repair: 2.5, meters_per_repair: 21 },
     efficiency: 325,
     overhead_milliwatts: 14_000,
     dollars_per_km: 16,
@@ -91,6 +91,7 @@ test "each option takes both ends of its range, and nothing beyond them" {
     ("--aging", "-0.001", "0", "0.1", "0.1001"),
     ("--repairs", "-1", "0", "200", "201"),
     ("--repair-loss", "-0.001", "0", "10", "10.001"),
+    ("--repair-cable", "-0.001", "0", "100", "100.001"),
     ("--cable-cost", "-1", "0", "1000000000", "1000000001"),
     ("--repeater-cost", "-1", "0", "1000000000", "1000000001"),
   )
@@ -109,6 +110,7 @@ test "a value that's finer than its option's unit is refused, and not rounded" {
     ("--overhead", "5.0005"),
     ("--earth-potential", "0.1005"),
     ("--efficiency", "3.005"),
+    ("--repair-cable", "1.0005"),
   )
   expect not accepts(option, value)
 }

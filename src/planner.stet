@@ -21,9 +21,12 @@ pub data Cable {
   dollars_per_repeater: Dollars,
 }
 
+// Returns the circuit at end of life.
 pub fn Cable.circuit(self, repeaters: Size) -> Circuit {
-  // The feed has to cover the whole route, and both fibers of each pair in every repeater.
+  // The feed has to cover the whole route, every repair, and both fibers of each pair in every
+  // repeater.
   claim result.length == @route.length
+    and result.repair_meters == @wear.repairs * @wear.meters_per_repair
     and result.repeaters == repeaters
     and result.supply == @supply
   claim result.repeater.signals == 2 * @optics.fiber_pairs * @optics.channels
@@ -36,7 +39,8 @@ pub fn Cable.circuit(self, repeaters: Size) -> Circuit {
     overhead_milliwatts: @overhead_milliwatts,
   }
 
-  Circuit { supply: @supply, repeater, repeaters, length: @route.length }
+  repair_meters = @wear.repairs * @wear.meters_per_repair
+  Circuit { supply: @supply, repeater, repeaters, length: @route.length, repair_meters }
 }
 
 fn Cable.aged_loss(self) -> F64 { @wear.aged_loss(@optics.loss_db_per_meter) }

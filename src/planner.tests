@@ -13,6 +13,18 @@ test "a transpacific cable is limited by its voltage, and uses all of it" {
   expect design.dollars == 180_000_000 + 400_000 * design.layout.repeaters()
 }
 
+test "nine repairs would take a design for the first day over its voltage, so it's dimmed" {
+  new = recommendation(pacific)
+  var cable = pacific
+  cable.wear.repairs = 9
+  count = new.layout.repeaters()
+  expect cable.circuit(count).feed(new.light).millivolts().ceil_div(1000) == 15_071
+
+  repaired = Study.of(cable).designs[count]
+  expect repaired.light < new.light and repaired.feed.millivolts() <= 15_000_000
+  expect repaired.layout == new.layout and repaired.dollars == new.dollars
+}
+
 test "with power to spare, the limit is distortion or the amplifier" {
   var cable = pacific
   cable.supply.max_millivolts = 100_000_000

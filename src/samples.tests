@@ -25,7 +25,7 @@ pub const pacific = Cable {
     milliohms_per_km: 1000,
     earth_millivolts_per_km: 100,
   },
-  wear: Wear { db_per_repair: 3.0 },
+  wear: Wear { db_per_repair: 3.0, meters_per_repair: 10_000 },
   efficiency: 300,
   overhead_milliwatts: 5000,
   dollars_per_km: 20_000,

@@ -2,9 +2,15 @@
 import ./route { Meters }
 
 pub type Repairs = Int where 0 <= it <= 200
+pub type RepairMeters = Int where 0 <= it <= 100_000
 
 // The default is no wear, so that a cable ends its life as it began.
-pub data Wear { aging_db_per_km: F64 = 0.0, repairs: Repairs = 0, db_per_repair: F64 = 0.0 }
+pub data Wear {
+  aging_db_per_km: F64 = 0.0,
+  repairs: Repairs = 0,
+  db_per_repair: F64 = 0.0,
+  meters_per_repair: RepairMeters = 0,
+}
 
 pub fn Wear.is_expected(self) -> Bool { @aging_db_per_km > 0.0 or @repairs > 0 }
 
