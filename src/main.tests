@@ -214,7 +214,8 @@ test "an aged cable is planned just as a new one with that loss, and says so" wi
     expect aged.lines()[1] == "Basis     end of life, with 10.80 dB of aging and 0 repairs"
     expect aged.contains("\nCost against capacity at end of life\n")
 
-    shared = aged.lines().filter(line => not line.starts_with("Basis"))
+    shared = aged.lines()
+      .filter(line => not line.starts_with("Basis") and not line.starts_with("First day"))
     expect shared.map(line => line.trim_suffix(" at end of life"))
       == plan("{route} --loss 0.202").stdout.lines()
   })
@@ -252,6 +253,53 @@ test "repairs raise the gains of the longest spans, and move no repeater" with s
     unrepaired = plan(route).stdout
     for row in rows {
       expect words_of_line(unrepaired, "{row[0].pad_start(8)} ")[..3] == row[..3]
+    }
+  })
+}
+
+const end_of_life_reports = embed "../test/end_of_life/"
+
+fn expected_report(name: Str) -> Str {
+  (_, bytes) = end_of_life_reports.first_where(((file, _)) => file == "{name}.out")
+    else panic("no report {name}")
+  bytes.utf8() else panic("a report is text")
+}
+
+test "whole reports for the end of a cable's life" with scenarios {
+  (name, route, wear) = each(
+    ("pacific", "--length 9000 --max-voltage 15", "--aging 0.005 --repairs 9"),
+    (
+      "stretch",
+      "--length 500 --max-voltage 0.9 --avoid 180-290",
+      "--repairs 3 --repair-loss 2.5 --repair-cable 6.5",
+    ),
+    (
+      "many_repairs",
+      "--length 72 --max-voltage 0.4 --all",
+      "--aging 0.002 --repairs 7 --repair-cable 0.4",
+    ),
+    ("no_repeaters", "--length 100 --max-voltage 0", "--aging 0.01"),
+    (
+      "no_wear",
+      "--length 200 --max-voltage 0.3",
+      "--aging 0 --repairs 0 --repair-loss 5 --repair-cable 40",
+    ),
+  )
+  with_tool(() => {
+    expect plan("{route} {wear}") == CommandResult { exit_code: 0, stdout: expected_report(name) }
+  })
+}
+
+test "a margin on the first day doesn't save a design that's too weak later" with scenarios {
+  with_tool(() => {
+    refused = plan("--length 9000 --max-voltage 15 --aging 0.005 --repairs 9 --required-snr 11.5")
+    expect refused.exit_code == 1 and refused.stdout == ""
+    expect refused.stderr.contains(" at end of life")
+
+    route = "--length 600 --max-voltage 1 --required-snr 20"
+    expect plan("{route} --aging 0.005 --repairs 1 --repeaters 4") == CommandResult {
+      ..refusal(1, "this design is 0.04 dB short of the required signal at end of life"),
+      stdout: expected_report("too_weak"),
     }
   })
 }

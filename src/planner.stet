@@ -155,6 +155,20 @@ pub fn Cable.qualities(self, design: Design) -> List<Quality> {
   qualities
 }
 
+// How a design's positions and light do on new, unrepaired cable.
+pub data FirstDay { quality: Quality, feed: Feed, megabits_per_second: Int }
+
+pub fn Cable.first_day(self, design: Design) -> FirstDay {
+  repeaters = design.layout.repeaters()
+  total_gain_db = placement.total_gain_db(design.layout, @optics.loss_db_per_meter)
+  quality = @optics.quality(Chain { spans: repeaters + 1, total_gain_db }, design.light)
+  FirstDay {
+    quality,
+    feed: Circuit { ..@circuit(repeaters), repair_meters: 0 }.feed(design.light),
+    megabits_per_second: @optics.megabits_per_second(quality),
+  }
+}
+
 table light_limit(is_short_of_power: Bool, is_at_maximum: Bool) -> LightLimit {
   true  | _     => :voltage
   false | true  => :amplifier

@@ -1,5 +1,6 @@
 // Words a study for a planner.
 import unicode
+import ./feed { Feed }
 import ./optics
 import ./planner { Cable, Design, End, LightLimit, Study }
 
@@ -64,6 +65,7 @@ fn describe(study: Study, design: Design) -> Text {
   var text = "{title}\n"
   if cable.wear.is_expected() { text.add("Basis     {basis_words(cable)}\n") }
   text.add(summary(cable, design))
+  if cable.wear.is_expected() { text.add("First day {first_day_words(cable, design)}\n") }
   "{text}\n{span_table(cable, design)}"
 }
 
@@ -71,6 +73,12 @@ fn basis_words(cable: Cable) -> Text {
   aging_db = cable.wear.aging_db_per_km * (F64(cable.route.length) / 1000.0)
   repairs = cable.wear.repairs.with_noun("repair", "repairs")
   "end of life, with {db(aging_db)} dB of aging and {repairs}"
+}
+
+fn first_day_words(cable: Cable, design: Design) -> Text {
+  day = cable.first_day(design)
+  power: Text = if design.layout.repeaters() == 0 { "no feed" } else { volts_and_amps(day.feed) }
+  "{terabits(day.megabits_per_second)} Tb/s, margin {margin(day.quality.margin_db)} dB, {power}"
 }
 
 // Returns the words that follow a heading or a refusal to say when it applies, if that matters.
@@ -93,7 +101,7 @@ fn summary(cable: Cable, design: Design) -> Text {
   }
 
   """
-    Capacity  {terabits(design)} Tb/s in each direction
+    Capacity  {terabits(design.megabits_per_second)} Tb/s in each direction
     Cost      ${millions(design.dollars)} million
     Spans     {spans.size}, of {km(shortest)} to {km(longest)} km, over {km(cable.route.length)} km
     Light     {light}, {limit_words(design.light_limit)}
@@ -113,7 +121,7 @@ table limit_words(limit: LightLimit) -> Str {
 fn feed_words(cable: Cable, design: Design) -> Text {
   if design.layout.repeaters() == 0 { return "none, since there are no repeaters" }
   feed = design.feed
-  total = "{volts(feed.millivolts())} V at {Thousandths.units(feed.milliamps)} A from one shore"
+  total = "{volts_and_amps(feed)} from one shore"
   parts = [
     "conductor {volts(feed.conductor_millivolts)} V",
     "repeaters {volts(feed.repeater_millivolts)} V",
@@ -121,6 +129,10 @@ fn feed_words(cable: Cable, design: Design) -> Text {
   ]
 
   "{total}, of {volts(cable.supply.max_millivolts)} V allowed\n          ({parts.join(", ")})"
+}
+
+fn volts_and_amps(feed: Feed) -> Text {
+  "{volts(feed.millivolts())} V at {Thousandths.units(feed.milliamps)} A"
 }
 
 // Returns a row for each span, named for the repeater or the shore that it ends at.
@@ -203,7 +215,7 @@ fn tradeoff_row(design: Design) -> List<Text> {
     db(optics.dbm(design.light)),
     margin(design.quality.margin_db),
     "{volts(design.feed.millivolts())}",
-    terabits(design),
+    terabits(design.megabits_per_second),
     millions(design.dollars),
     design.dollars_per_terabit().map(dollars => (dollars / 1000.0).to_fixed(1)) else "-",
   ]
@@ -246,7 +258,7 @@ fn repeaters(count: Int) -> Text { count.with_noun("repeater", "repeaters") }
 fn km(meters: Int) -> Text { "{Thousandths.units(meters)}" }
 fn db(value: F64) -> Text { value.to_fixed(2) }
 fn millions(dollars: Int) -> Text { (F64(dollars) / 1e6).to_fixed(2) }
-fn terabits(design: Design) -> Text { (F64(design.megabits_per_second) / 1e6).to_fixed(2) }
+fn terabits(megabits: Int) -> Text { (F64(megabits) / 1e6).to_fixed(2) }
 
 // A negative margin is shown as at least a hundredth short, since 0.00 dB would be enough.
 fn shortage(margin_db: F64) -> Text { db(max(-margin_db, 0.01)) }
