@@ -1,6 +1,6 @@
 import random
 import ./route { Stretch }
-import ./samples { pacific, random_equipment }
+import ./samples { pacific, random_equipment, random_wear }
 
 fn recommendation(cable: Cable) -> Design {
   Study.of(cable).recommended() else panic("this cable should have a design")
@@ -87,30 +87,68 @@ test "of counts that tie in capacity, the lowest is recommended" {
   expect study.worthwhile_counts().last() == tied[0].layout.repeaters()
 }
 
-// Returns the signal-to-noise ratio of these spans at a light power, or none if the feed would be
-// over the limit. It follows README.md's formulas in plain watts, and `slack_volts` allows for the
-// rounding of the feed.
-fn model_snr(cable: Cable, spans: [Int], watts: F64, slack_volts: F64) -> F64? {
+// The model follows README.md's formulas in plain watts. This returns the least voltage that feeds
+// these repeaters at end of life, or else the voltage at a `fixed` current.
+fn model_volts(cable: Cable, repeaters: Int, watts: F64, fixed: F64? = none) -> F64 {
+  if repeaters == 0 { return 0.0 }
   fiber = cable.optics
   km = F64(cable.route.length) / 1000.0
   light = 2.0 * F64(fiber.fiber_pairs * fiber.channels) * watts
   each_repeater = light / (F64(cable.efficiency) / 1e4) + F64(cable.overhead_milliwatts) / 1000.0
-  power = F64(spans.size - 1) * each_repeater
-  ohms = F64(cable.supply.milliohms_per_km) / 1000.0 * km
-  amps = min((power / ohms).sqrt(), F64(cable.supply.max_milliamps) / 1000.0)
-  volts = amps * ohms + power / amps + F64(cable.supply.earth_millivolts_per_km) / 1000.0 * km
+  power = F64(repeaters) * each_repeater
+  repair_km = F64(cable.wear.repairs) * F64(cable.wear.meters_per_repair) / 1000.0
+  ohms = F64(cable.supply.milliohms_per_km) / 1000.0 * (km + repair_km)
+  amps = fixed else min((power / ohms).sqrt(), F64(cable.supply.max_milliamps) / 1000.0)
+  amps * ohms + power / amps + F64(cable.supply.earth_millivolts_per_km) / 1000.0 * km
+}
+
+// Deals out the repairs one by one, each to the first of the longest spans that have the fewest.
+fn model_repairs(cable: Cable, spans: [Int]) -> List<Int> {
+  var repairs = List.filled(spans.size, 0)
+  for _ in 0..cable.wear.repairs {
+    var next = 0
+    for at, span in spans {
+      if (repairs[at], -span) < (repairs[next], -spans[next]) { next = at }
+    }
+
+    repairs[next] += 1
+  }
+
+  repairs
+}
+
+// Returns the watts of noise that aged spans with these repairs add to a channel.
+fn model_noise(cable: Cable, spans: [Int], repairs: [Int]) -> F64 {
+  fiber = cable.optics
+  var noise = 0.0
+  for at, span in spans {
+    aged_db = F64(span) * (fiber.loss_db_per_meter + cable.wear.aging_db_per_km / 1000.0)
+    loss_db = aged_db + F64(repairs[at]) * cable.wear.db_per_repair
+    gain = F64(10).pow((loss_db + fiber.noise_figure_db) / 10.0)
+    noise += gain * 1.2816e-19 * fiber.symbols_per_second
+  }
+
+  noise
+}
+
+fn model_signal(cable: Cable, spans: [Int], repairs: [Int], watts: F64) -> F64 {
+  distortion = F64(spans.size) * cable.optics.distortion_per_square_watt * watts.powi(3)
+  watts / (model_noise(cable, spans, repairs) + distortion)
+}
+
+fn model_margin(cable: Cable, spans: [Int], repairs: [Int], watts: F64) -> F64 {
+  10.0 * model_signal(cable, spans, repairs, watts).log10() - cable.optics.required_snr_db
+}
+
+// Returns the signal-to-noise ratio of these spans at a light power at end of life, or none if the
+// feed would be over the limit. `slack_volts` allows for the rounding of the feed.
+fn model_snr(cable: Cable, spans: [Int], watts: F64, slack_volts: F64) -> F64? {
+  volts = model_volts(cable, spans.size - 1, watts)
   if spans.size > 1 and volts + slack_volts > F64(cable.supply.max_millivolts) / 1000.0 {
     return none
   }
 
-  var unwanted = 0.0
-  for span in spans {
-    gain = F64(10).pow((F64(span) * fiber.loss_db_per_meter + fiber.noise_figure_db) / 10.0)
-    unwanted += gain * 1.2816e-19 * fiber.symbols_per_second
-    unwanted += fiber.distortion_per_square_watt * watts.powi(3)
-  }
-
-  watts / unwanted
+  model_signal(cable, spans, model_repairs(cable, spans), watts)
 }
 
 fn random_cable(edit rng: random.Rng) -> Cable {
@@ -150,7 +188,8 @@ test "no count or light power beats the recommendation, even past the end of the
 
 test "every design's figures follow the formulas, at its own light" (seed: u32) {
   var rng = random.new(seed)
-  cable = random_equipment(edit rng)
+  var cable = random_equipment(edit rng)
+  cable.wear = each(cable.wear, random_wear(edit rng, 30))
   fiber = cable.optics
   for count, design in Study.of(cable).designs {
     spans = design.layout.spans()
@@ -168,23 +207,24 @@ test "every design's figures follow the formulas, at its own light" (seed: u32) 
     expect -1e-6 <= F64(design.dollars) - dollars < 1.0
 
     // After each span, the margin is that of a cable which ends there.
-    var unlimited = copy cable
-    unlimited.supply.max_millivolts = 1_000_000_000
+    repairs = model_repairs(cable, spans)
     for index, quality in cable.qualities(design) {
-      so_far = model_snr(unlimited, spans[..index + 1], watts, 0.0) else panic("there's power")
-      expect quality.margin_db.is_near(10.0 * so_far.log10() - fiber.required_snr_db, 1e-9)
+      expect quality.margin_db.is_near(
+        model_margin(cable, spans[..index + 1], repairs, watts),
+        1e-9,
+      )
     }
   }
 }
 
 test "a design names the limit that its light has reached" (seed: u32) {
   var rng = random.new(seed)
-  cable = random_equipment(edit rng)
+  var cable = random_equipment(edit rng)
+  cable.wear = each(cable.wear, random_wear(edit rng, 30))
   fiber = cable.optics
   for count, design in Study.of(cable).designs {
-    gain =
-      design.layout.spans().sum(span => F64(10).pow(F64(span) * fiber.loss_db_per_meter / 10.0))
-    noise = gain * F64(10).pow(fiber.noise_figure_db / 10.0) * 1.2816e-19 * fiber.symbols_per_second
+    spans = design.layout.spans()
+    noise = model_noise(cable, spans, model_repairs(cable, spans))
     ideal = (noise / (2.0 * F64(count + 1) * fiber.distortion_per_square_watt)).cbrt() * 1e9
     match design.light_limit {
       :distortion => expect F64(design.light).is_near(ideal, 0.5001)
@@ -203,16 +243,99 @@ test "a study ends once one span's noise hides what another repeater would save"
 
 test "no count past the end of a study beats the best in it, whatever the equipment" (seed: u32) {
   var rng = random.new(seed)
-  cable = random_equipment(edit rng)
+  var cable = random_equipment(edit rng)
+  cable.wear = each(cable.wear, random_wear(edit rng, 0))  // With repairs, a later count may.
   designs = Study.of(cable).designs
   best_db = designs.map(design => design.quality.snr_db).max() else panic("there's a design")
   var layout = designs[designs.size - 1].layout
   for _ in 0..10 {
-    layout = placement.add_repeater(layout, cable.optics.loss_db_per_meter) else return
+    layout = placement.add_repeater(layout, cable.aged_loss()) else return
     for step in 0..40 {
       watts = (F64(cable.optics.max_light) * F64(0.8).powi(step)).ceil() * 1e-9
       if model_snr(cable, layout.spans(), watts, 0.02) is some(snr) {
         expect 10.0 * snr.log10() <= best_db + 1e-6
+      }
+    }
+  }
+}
+
+test "counts are placed as on aged fiber, and tried until one raises the noise with its repairs" (
+  seed: u32,
+) {
+  var rng = random.new(seed)
+  var cable = random_equipment(edit rng)
+  cable.wear = random_wear(edit rng, 200)
+  study = Study.of(cable)
+  var layout = Layout.without_repeaters(cable.route), before = F64.infinity()
+  for design in study.designs {
+    expect design.layout == layout
+    noise = model_noise(cable, layout.spans(), model_repairs(cable, layout.spans()))
+    expect noise <= before * (1.0 + 1e-9)
+    before = noise
+    layout = placement.add_repeater(layout, cable.aged_loss()) else return
+  }
+
+  next = model_noise(cable, layout.spans(), model_repairs(cable, layout.spans()))
+  match study.end {
+    :more_noise => expect next >= before * (1.0 - 1e-9)
+    :no_power => expect next <= before * (1.0 + 1e-9)
+    :no_room => panic("there was room")
+  }
+}
+
+test "the first day has the design's positions and light on new cable" (seed: u32) {
+  var rng = random.new(seed)
+  new = random_equipment(edit rng)
+  cable = Cable { ..new, wear: random_wear(edit rng, 30) }
+  for count, design in Study.of(cable).designs {
+    day = cable.first_day(design)
+    spans = design.layout.spans()
+    watts = F64(design.light) * 1e-9
+    margin_db = model_margin(new, spans, model_repairs(new, spans), watts)
+    expect day.quality.margin_db.is_near(margin_db, 1e-9)
+    expect day.quality.margin_db >= design.quality.margin_db
+    expect day.megabits_per_second == new.optics.megabits_per_second(day.quality)
+    expect day.feed == new.circuit(count).feed(design.light)
+  }
+}
+
+test "a design stays within one shore's limits after any number of its repairs" (seed: u32) {
+  var rng = random.new(seed)
+  var cable = random_equipment(edit rng)
+  cable.wear = random_wear(edit rng, 30)
+  for count, design in Study.of(cable).designs {
+    watts = F64(design.light) * 1e-9
+    for repairs in 0..=cable.wear.repairs {
+      so_far = Cable { ..cable, wear: Wear { ..cable.wear, repairs } }
+      feed = so_far.circuit(count).feed(design.light)
+      expect feed.millivolts() <= cable.supply.max_millivolts
+      expect feed.milliamps <= cable.supply.max_milliamps
+
+      // The shore needn't even change its current.
+      volts = model_volts(so_far, count, watts, fixed: F64(design.feed.milliamps) / 1000.0)
+      expect volts <= F64(cable.supply.max_millivolts) / 1000.0 + 1e-6
+    }
+  }
+}
+
+test "no even spread of the repairs, at any age, is worse than the margin that's reported" (
+  seed: u32,
+) {
+  var rng = random.new(seed)
+  var cable = random_equipment(edit rng)
+  cable.wear = random_wear(edit rng, 20)
+  var younger = copy cable
+  younger.wear.aging_db_per_km *= each(0.0, 0.5, 1.0)
+  for design in Study.of(cable).designs.first_items(7) {
+    spans = design.layout.spans()
+    watts = F64(design.light) * 1e-9
+
+    // Every span gets `fewest`, and each bit of `chosen` gives one span another.
+    for fewest in 0..=cable.wear.repairs {
+      for chosen in 0..1 << spans.size {
+        repairs = List.filled_by(spans.size, at => fewest + ((chosen >> at) & 1))
+        if repairs.sum() > cable.wear.repairs { continue }
+        expect model_margin(younger, spans, repairs, watts) >= design.quality.margin_db - 1e-9
       }
     }
   }

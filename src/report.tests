@@ -1,6 +1,6 @@
 import random
 import ./route { Stretch }
-import ./samples { pacific, random_equipment }
+import ./samples { pacific, random_equipment, random_wear }
 
 fn line_of(text: Str, label: Str) -> Str {
   text.lines().first_where(line => line.starts_with(label)) else panic("no {label} line")
@@ -184,4 +184,45 @@ test "a refusal blames the end of the study only if more repeaters might have he
   cable.optics.required_snr_db = 20.0
   expect Study.of(cable).end == :no_power
   expect Report.of(Study.of(cable), none, false).problem?.contains("with spans of up to") == true
+}
+
+test "wear is printed with its own figures, and only if there is any" (seed: u32) {
+  var rng = random.new(seed)
+  var cable = random_equipment(edit rng)
+  cable.wear = random_wear(edit rng, each(0, 200))
+  study = Study.of(cable)
+  count = rng.below(study.designs.size)
+  design = study.designs[count]
+  text = Report.of(study, count, true).text
+  is_worn = cable.wear.aging_db_per_km > 0.0 or cable.wear.repairs > 0
+  for words in ["\nBasis ", "\nFirst day ", " at end of life\n"] {
+    expect text.contains(words) == is_worn
+  }
+
+  expect text.contains("Repairs") == (cable.wear.repairs > 0)
+  if not is_worn { return }
+
+  basis = line_of(text, "Basis")
+  expect shows(basis, 5, cable.wear.aging_db_per_km * F64(cable.route.length) / 1000.0)
+  expect number_in(basis, 10) == F64(cable.wear.repairs)
+
+  day = cable.first_day(design)
+  line = line_of(text, "First day")
+  expect shows(line, 2, F64(day.megabits_per_second) / 1e6)
+  expect shows_margin(line, 5, day.quality.margin_db)
+  expect line.ends_with(" dB, no feed") == (count == 0)
+  if count > 0 {
+    expect shows_volts(line, 7, day.feed.millivolts())
+    expect number_in(line, 10).is_near(F64(day.feed.milliamps) / 1000.0, 1e-9)
+  }
+
+  if cable.wear.repairs == 0 { return }
+  rows = rows_of(text, "Repeater ")
+  db_per_km = cable.optics.loss_db_per_meter * 1000.0 + cable.wear.aging_db_per_km
+  expect rows.sum(row => number_in(row, 3)) == F64(cable.wear.repairs)
+  expect shows_margin(rows[count], 5, design.quality.margin_db)
+  for row in rows {
+    repairs_db = number_in(row, 3) * cable.wear.db_per_repair
+    expect shows(row, 4, number_in(row, 2) * db_per_km + repairs_db)
+  }
 }

@@ -63,3 +63,13 @@ pub fn random_equipment(edit rng: random.Rng) -> Cable {
     dollars_per_repeater: rng.below(1_000_000),
   }
 }
+
+// Returns some aging or none, and up to `most_repairs` repairs.
+pub fn random_wear(edit rng: random.Rng, most_repairs: Int) -> Wear {
+  Wear {
+    aging_db_per_km: F64(rng.below(2)) * rng.float() * 0.1,
+    repairs: rng.below(most_repairs + 1),
+    db_per_repair: F64(rng.below(21)) / 2.0,
+    meters_per_repair: rng.below(1 + Int(10).pow(rng.below(6))),
+  }
+}
