@@ -75,6 +75,14 @@ pub spec fn Circuit.is_powered(self, light: Int, millivolts: Int, milliamps: Int
   @has_spare(light, millivolts, milliamps, 0)
 }
 
+// True if the feed powers this light, and is within the voltage and current limits.
+pub spec fn Circuit.is_safely_fed(self, light: Int, feed: Feed) -> Bool {
+  millivolts = feed.conductor_millivolts + feed.repeater_millivolts + feed.earth_millivolts
+  millivolts <= @supply.max_millivolts
+    and feed.milliamps <= @supply.max_milliamps
+    and @is_powered(light, millivolts, feed.milliamps)
+}
+
 // Returns the electrical power that a repeater draws to emit `light` in each signal.
 pub fn Repeater.microwatts(self, light: Nanowatts) -> Int {
   (@signals * light * 10).ceil_div(@efficiency) + @overhead_milliwatts * 1000
@@ -122,6 +130,13 @@ spec fn needs_no_more_voltage(current: Int, other: Int, microwatts: Int, microoh
     <= (other * other * microohms + microwatts * 1_000_000) * current
 }
 
+// True if a milliamp less would need no less voltage, and a milliamp more is over the limit or
+// would need more.
+spec fn is_balanced(current: Int, limit: Int, microwatts: Int, microohms: Int) -> Bool {
+  current * (current - 1) * microohms <= microwatts * 1_000_000
+    and (current == limit or microwatts * 1_000_000 < current * (current + 1) * microohms)
+}
+
 // More current drops more voltage in the conductor and less in the repeaters. The sum is least when
 // the two are equal, which is at the square root of power over resistance. In whole milliamps, the
 // best is the n for which that ratio is from n × (n - 1) to n × (n + 1).
@@ -129,6 +144,7 @@ fn best_milliamps(microwatts: Int, microohms: Int, limit: Milliamps) -> Milliamp
   require microwatts >= 0, microohms >= 0
   claim result <= limit
   claim every other in 1..=limit { needs_no_more_voltage(result, other, microwatts, microohms) }
+  claim is_balanced(result, limit, microwatts, microohms)
 
   picowatts = i128(microwatts) * 1_000_000
   if picowatts >= i128(microohms) * (limit * (limit - 1)) {

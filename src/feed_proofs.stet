@@ -107,3 +107,57 @@ pub proof fn more_repeaters_have_no_room(fewer: Circuit, more: Circuit, light: N
     }
   }
 }
+
+// With less repair cable, the feed for the same light needs no more voltage, even once it's
+// rounded.
+pub proof fn less_cable_needs_no_more_voltage(worn: Circuit, newer: Circuit, light: Nanowatts) {
+  require newer == Circuit { ..worn, repair_meters: newer.repair_meters }
+  require newer.repair_meters <= worn.repair_meters
+  claim newer.feed(light).millivolts() <= worn.feed(light).millivolts()
+
+  if worn.repeaters > 0 {
+    less_resistance_rounds_no_higher(
+      worn.feed(light),
+      newer.feed(light),
+      worn.supply.max_milliamps,
+      worn.repeaters * worn.repeater.microwatts(light),
+      worn.supply.milliohms_per_km * (worn.length + worn.repair_meters),
+      worn.supply.milliohms_per_km * (worn.length + newer.repair_meters),
+    )
+  }
+}
+
+// At the same current, only the conductor's drop changes. If the current is higher with less
+// resistance, then each of its two drops is at most the other one was at the lower current.
+proof fn less_resistance_rounds_no_higher(
+  worn: Feed,
+  newer: Feed,
+  limit: Int,
+  microwatts: Int,
+  more_microohms: Int,
+  microohms: Int,
+) {
+  spec low = worn.milliamps
+  spec high = newer.milliamps
+
+  require 1 <= low <= limit, 1 <= high <= limit, 0 <= microohms <= more_microohms, microwatts >= 0
+  require is_balanced(low, limit, microwatts, more_microohms)
+  require is_balanced(high, limit, microwatts, microohms)
+  require worn.conductor_millivolts * 1_000_000 >= low * more_microohms
+  require worn.repeater_millivolts * low >= microwatts
+  require (newer.conductor_millivolts - 1) * 1_000_000 < high * microohms
+  require (newer.repeater_millivolts - 1) * high < microwatts
+
+  claim newer.conductor_millivolts + newer.repeater_millivolts
+    <= worn.conductor_millivolts + worn.repeater_millivolts
+
+  if high < low {
+    prove high * (high + 1) <= low * (low - 1)
+    prove high * (high + 1) * microohms <= low * (low - 1) * more_microohms
+  } else if high > low {
+    prove high * low * microohms <= microwatts * 1_000_000
+    prove newer.conductor_millivolts <= worn.repeater_millivolts
+    prove microwatts * 1_000_000 <= low * high * more_microohms
+    prove newer.repeater_millivolts <= worn.conductor_millivolts
+  }
+}

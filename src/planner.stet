@@ -5,7 +5,7 @@ import ./feed { Circuit, Efficiency, Feed, Nanowatts, Overhead, Repeater, Supply
 import ./optics { Chain, Optics, Quality }
 import ./placement
 import ./route { Layout, Route, max_length }
-import ./wear { Wear }
+import ./wear { Repairs, Wear }
 
 pub type Dollars = Int where 0 <= it <= 1_000_000_000
 
@@ -98,6 +98,23 @@ pub spec fn Cable.supports(self, design: Design) -> Bool {
       .is_powered(design.light, millivolts, design.feed.milliamps)
 }
 
+// The design's circuit once it has had this many repairs.
+pub spec fn Cable.circuit_after(self, design: Design, repairs: Repairs) -> Circuit {
+  Circuit {
+    ..@circuit(design.layout.positions.size),
+    repair_meters: repairs * @wear.meters_per_repair,
+  }
+}
+
+// True if one shore can feed the design's light within the limits on its first day, and after any
+// number of repairs up to the allowance.
+pub spec fn Cable.can_always_feed(self, design: Design) -> Bool {
+  every repairs in 0..=@wear.repairs {
+    circuit = @circuit_after(design, repairs)
+    circuit.is_safely_fed(design.light, circuit.feed(design.light))
+  }
+}
+
 // The whole path of the light, as claims see it.
 pub spec fn Cable.chain(self, layout: Layout) -> Chain {
   Chain { spans: layout.positions.size + 1, total_gain_db: @total_gain_db(layout) }
@@ -125,6 +142,7 @@ fn Cable.design(self, layout: Layout) -> Design? {
   proved require layout.route == @route
   claim if result is some(design) { @supports(design) and design.layout == layout }
   claim if result is some(design) { @rates(design) and @has_best_light(design) }
+  claim if result is some(design) { @can_always_feed(design) }
   claim if result is none { not @circuit(layout.positions.size).has_room_for(1) }
 
   repeaters = layout.repeaters()
@@ -133,7 +151,7 @@ fn Cable.design(self, layout: Layout) -> Design? {
   clearest = @optics.clearest_light(chain)
   light = try circuit.most_light(clearest)
   quality = @optics.quality(chain, light)
-  Design {
+  chosen = Design {
     layout,
     light,
     light_limit: light_limit(light < clearest, light == @optics.max_light),
@@ -142,6 +160,15 @@ fn Cable.design(self, layout: Layout) -> Design? {
     megabits_per_second: @optics.megabits_per_second(quality),
     dollars: (@route.length * @dollars_per_km).ceil_div(1000) + repeaters * @dollars_per_repeater,
   }
+
+  prove every repairs in 0..=@wear.repairs {
+    earlier = @circuit_after(chosen, repairs)
+    earlier.is_safely_fed(light, earlier.feed(light))
+  } by {
+    feed.less_cable_needs_no_more_voltage(circuit, @circuit_after(chosen, repairs), light)
+  }
+
+  chosen
 }
 
 // Returns the signal's quality after each span. The last is at the receiving shore.
@@ -159,6 +186,10 @@ pub fn Cable.qualities(self, design: Design) -> List<Quality> {
 pub data FirstDay { quality: Quality, feed: Feed, megabits_per_second: Int }
 
 pub fn Cable.first_day(self, design: Design) -> FirstDay {
+  proved require @can_always_feed(design)
+  claim @circuit_after(design, 0).is_safely_fed(design.light, result.feed)
+  claim result.feed == @circuit_after(design, 0).feed(design.light)
+
   repeaters = design.layout.repeaters()
   total_gain_db = placement.total_gain_db(design.layout, @optics.loss_db_per_meter)
   quality = @optics.quality(Chain { spans: repeaters + 1, total_gain_db }, design.light)
@@ -186,7 +217,7 @@ pub type Study {
   pub readonly designs: List<Design>,
   pub readonly end: End,
 }
-  claim every design in @designs { @cable.supports(design) }
+  claim every design in @designs { @cable.supports(design) and @cable.can_always_feed(design) }
   claim every design in @designs { @cable.rates(design) and @cable.has_best_light(design) }
   claim every count, design in @designs { design.layout.positions.size == count }
   // A cable without repeaters needs no power, so it always has a design.

@@ -76,6 +76,8 @@ fn basis_words(cable: Cable) -> Text {
 }
 
 fn first_day_words(cable: Cable, design: Design) -> Text {
+  proved require cable.can_always_feed(design)
+
   day = cable.first_day(design)
   power: Text = if design.layout.repeaters() == 0 { "no feed" } else { volts_and_amps(day.feed) }
   "{terabits(day.megabits_per_second)} Tb/s, margin {margin(day.quality.margin_db)} dB, {power}"

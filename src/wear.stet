@@ -29,21 +29,38 @@ pub fn Wear.repairs_by_span(self, spans: [Meters]) -> List<Repairs> {
   require spans.size >= 1
   claim result.size == spans.size and result.sum() == @repairs
 
-  // A span gets at most one more than another, and only if it's longer, or as long and earlier.
+  // A span gets at most one more than another, and only if it comes before it.
   claim every i in 0..spans.size {
     every j in 0..spans.size {
-      if result[i] > result[j] {
-        result[i] == result[j] + 1 and (spans[i] > spans[j] or (spans[i] == spans[j] and i < j))
-      }
+      if result[i] > result[j] { result[i] == result[j] + 1 and comes_before(spans, i, j) }
     }
   }
 
-  var shares: List<Repairs> = List.filled(spans.size, @repairs / spans.size)
+  even_share = @repairs / spans.size
+  var shares: List<Repairs> = List.filled(spans.size, even_share)
   left_over = @repairs % spans.size
   if left_over == 0 { return shares }
 
   var longest_first = List.filled_by(spans.size, index => index)
   longest_first.sort_by_int(index => -spans[index])
-  for index in longest_first[..left_over] { shares[index] += 1 }
+  prove every b in 0..spans.size {
+    every a in 0..b { comes_before(spans, longest_first[a], longest_first[b]) }
+  }
+
+  prove every index in 0..spans.size { longest_first.has(index) }
+  for rank in 0..left_over {
+    invariant shares.size == spans.size and shares.sum() == even_share * spans.size + rank
+    invariant every at, index in longest_first {
+      shares[index] == if at < rank { even_share + 1 } else { even_share }
+    }
+
+    shares[longest_first[rank]] += 1
+  }
+
   shares
+}
+
+// True if span `i` is longer than span `j`, or is as long and nearer the first shore.
+spec fn comes_before(spans: [Meters], i: Int, j: Int) -> Bool {
+  spans[i] > spans[j] or (spans[i] == spans[j] and i < j)
 }
