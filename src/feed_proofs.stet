@@ -152,12 +152,11 @@ proof fn less_resistance_rounds_no_higher(
     <= worn.conductor_millivolts + worn.repeater_millivolts
 
   if high < low {
+    // Less resistance never makes a lower current the best.
     prove high * (high + 1) <= low * (low - 1)
-    prove high * (high + 1) * microohms <= low * (low - 1) * more_microohms
   } else if high > low {
-    prove high * low * microohms <= microwatts * 1_000_000
+    // The two drops trade places.
     prove newer.conductor_millivolts <= worn.repeater_millivolts
-    prove microwatts * 1_000_000 <= low * high * more_microohms
-    prove newer.repeater_millivolts <= worn.conductor_millivolts
+      and newer.repeater_millivolts <= worn.conductor_millivolts
   }
 }

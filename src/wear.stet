@@ -47,7 +47,6 @@ pub fn Wear.repairs_by_span(self, spans: [Meters]) -> List<Repairs> {
     every a in 0..b { comes_before(spans, longest_first[a], longest_first[b]) }
   }
 
-  prove every index in 0..spans.size { longest_first.has(index) }
   for rank in 0..left_over {
     invariant shares.size == spans.size and shares.sum() == even_share * spans.size + rank
     invariant every at, index in longest_first {
