@@ -2,7 +2,8 @@
 
 Chooses the amplifier spacing and light power that give an undersea cable the most capacity that one
 shore can power. For each repeater count, it places the repeaters around the stretches where they
-can't lie, and balances noise against distortion within the voltage limit.
+can't lie, and balances noise against distortion within the voltage limit. Given an allowance for
+aging and repairs, it designs for the end of the cable's life.
 
 ## Running it
 Build it with `stet release -o out/repeaters`, and then:
@@ -43,24 +44,59 @@ It prints this, with more rows:
 
 A transpacific route with 300 stretches takes about a second, and one with 1,000 takes 5 to 7. The
 time grows with the square of their number, so 3,000 take 40 seconds. The longest route on the worst
-fiber (50,000 km at 1 dB/km) takes 15 seconds and 600 MB.
+fiber (50,000 km at 1 dB/km) takes 15 seconds and 600 MB, or with the most wear, 20 and 700.
+
+## Designing for end of life
+| Option | Range | Default | Meaning |
+|-|-|-|-|
+| `--aging DB/KM` | 0 to 0.1 | 0 | The loss that the fiber gains over its life |
+| `--repairs N` | 0 to 200 | 0 | The repairs to allow for |
+| `--repair-loss DB` | 0 to 10 | 3 | All the loss that one repair adds to its span |
+| `--repair-cable KM` | 0 to 100, in whole meters | 10 | The cable that one repair adds |
+
+With aging or repairs, every choice and figure is for end of life, except for one line on how the
+same positions and light do on new cable. The route above without its stretches, and with
+`--aging 0.005 --repairs 9`, gives this, with more rows:
+
+    Recommended: 159 repeaters
+    Basis     end of life, with 45.00 dB of aging and 9 repairs
+    Capacity  392.17 Tb/s in each direction
+    Margin    5.17 dB over the 6.00 dB required
+    Feed      15000 V at 0.776 A from one shore, of 15000 V allowed
+    First day 411.67 Tb/s, margin 5.67 dB, 14931 V at 0.779 A
+
+    Repeater  Position km  Span km  Repairs  Gain dB  Margin dB
+           9      506.250   56.250        1    12.00      14.97
+          10      562.500   56.250        0     9.00      14.73
+
+Repeaters lie where they would on fiber with the aged loss, and repairs don't move them. The repairs
+are shared evenly among the spans. Those left over go one each to the longest spans, where they hurt
+most, and of equal spans, to the one nearest the first shore. So the margin at the far shore holds
+wherever the repairs really fall, **if no span gets two more than another.**
+
+**With repairs, the promise that nothing carries more covers only the counts that were tried, placed
+in that way.** Counts are tried until another repeater has no room, can't be powered, or would raise
+the noise at end of life. A higher count, or positions chosen around the repairs, might carry more.
 
 ## The model
 Each amplifier, including one on the receiving shore, restores every channel to the same power P.
 
 | Quantity | Formula |
 |-|-|
+| Span loss | span length × (loss + aging) + its repairs × repair loss |
 | Noise of a span | noise figure × span loss × photon energy at 1550 nm × symbol rate |
 | Distortion of a span | distortion coefficient × P³, whatever its length |
 | SNR | P ÷ the noise and distortion of all the spans |
 | Margin | SNR − required SNR, in dB |
 | Capacity | fiber pairs × channels × 2 × symbol rate × log₂(1 + SNR ÷ coding gap) |
 | A repeater's power | 2 × fiber pairs × channels × P ÷ efficiency + overhead |
-| Feed voltage | length × (current × resistance + earth potential) + all repeaters' power ÷ current |
+| Conductor's ohms | (length + repairs × repair cable) × resistance |
+| Feed voltage | current × conductor's ohms + length × earth potential + all repeaters' power ÷ current |
 | Cost | length × cable cost + repeaters × repeater cost |
 
 The current is the one that needs the least voltage, up to `--max-current`. This is a model for
-planning. It leaves out aging, repairs, gain ripple and the power that noise takes from the signal.
+planning. It leaves out gain ripple and the power that noise takes from the signal, which alone costs
+about 0.5 dB at a signal of 6 dB, and 0.15 dB at 12. Add an allowance for those to `--required-snr`.
 
 ## What's proved, and what's tested
 **Proved,** from the options once they're read, to the design that's handed over for printing:
@@ -70,14 +106,20 @@ planning. It leaves out aging, repairs, gain ripple and the power that noise tak
   and never proposes such a place. Its answer is still checked on every run, and it's proved to
   pass.
 - Every design's feed from one shore is within the voltage and current limits, and in total covers
-  the conductor, the earth potential and every repeater, with no rounding in its favor.
+  the conductor with all its repair cable, the earth potential and every repeater, with no rounding
+  in its favor.
+- So is the feed for the same light on the first day, and after any number of repairs up to the
+  allowance, at the current that then needs the least voltage.
+- Sharing out the repairs loses none. A span gets at most one more than another, and only if it's
+  longer, or as long and nearer the first shore.
 - A design's signal, margin and capacity are worked out from its own positions, and from the light
   that its feed covers. The margin is the signal less `--required-snr`.
 - That light is the one that the model calls clearest, unless the voltage holds it back. Then no
   stronger light up to the clearest can be fed at any allowed current, with 2 mV and a microwatt for
   each repeater to spare.
-- Counts are tried from none upward, until the search finds no room, its next layout is no quieter,
-  or the power runs out. If it runs out, no higher count can be fed with that much to spare.
+- Counts are tried from none upward, and stop only when the search finds no room, its next layout is
+  no quieter at end of life, or the power runs out. If it runs out, no higher count can be fed with
+  that much to spare.
 - Among the counts that were tried, the recommended one has the most capacity of those whose margin
   isn't negative, and is the lowest in a tie. There's a recommendation whenever there's such a
   count.
@@ -90,13 +132,16 @@ The proofs are about runs that finish. Outside the search for positions, they do
 crash. They don't cover running out of memory.
 
 **Only tested:**
-- That the positions are the quietest, and that there's really no room when the search finds none.
-  They're compared with a search of every meter on short routes, and of a 10 km grid across an
-  ocean.
-- That the light which the model calls clearest is so, that weaker light is worse, and that no count
-  does better once a repeater has raised the noise.
-- The formulas for noise, distortion, capacity and cost, against a plain version of the table above
-  on generated equipment. The model hasn't been compared with a real cable.
+- That the positions are the quietest on aged fiber without repairs, and that there's really no room
+  when the search finds none. They're compared with a search of every meter on short routes, and of
+  a 10 km grid across an ocean.
+- That the light which the model calls clearest is so, that weaker light is worse, and that without
+  repairs, no count does better once a repeater has raised the noise.
+- That the margin is never below the one for end of life, with less aging, fewer repairs or any
+  other even spread of them. Every such spread is tried on generated cables of up to seven spans.
+- The formulas for span loss, noise, distortion, capacity and cost, at end of life and on the first
+  day, against a plain version of the table above on generated equipment. The model hasn't been
+  compared with a real cable.
 - How the feed's voltage divides among the conductor, the repeaters and the earth potential.
 - Reading the options' text, and their ranges and defaults.
 - That the loss, noise figure, distortion, symbol rate, coding gap, `--max-light` and prices reach
