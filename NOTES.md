@@ -15,7 +15,10 @@ None.
    than another.
 6. No other repeater count, placement or light power carries more data at end of life within those
    rules. With repairs, that covers only the counts that were tried, each placed as it would be on
-   aged fiber without repairs.
+   aged fiber without repairs. With `--total-light`, it covers only designs with that light.
+7. With `--total-light`, every design that's shown or listed has exactly that light, on its first
+   day and at end of life. It's the total over `--channels`, to the nearest nanowatt, with a half
+   rounded up, and is never above `--max-light`.
 
 ## Other rules that a user would notice
 - A stretch's two ends are forbidden, so two stretches that touch leave no place between them.
@@ -58,3 +61,11 @@ None.
   repairs, the table of spans has a `Repairs` column.
 - The first day has the same positions and light on new, unrepaired cable, at the allowed current
   that then needs the least voltage.
+
+### A supplier's amplifier
+- `--total-light` takes any number of decimal places, like the other options in dB. It's the rounded
+  light of one channel that's compared with `--max-light`, whether that was given or is the default.
+- The light is never dimmed to fit the voltage. Counts end before the first one that a shore can't
+  feed with it, and `--repeaters` refuses that count and those above it.
+- The `Light` line ends `as specified`. So does a refusal that would have named the light's limit,
+  but not one that blames a lack of power or room for another repeater.
