@@ -92,18 +92,23 @@ proof fn balanced_current_is_best(current: Int, other: Int, microwatts: Int, mic
   }
 }
 
-// If there's no room for the weakest light, there's none for any light with as many repeaters or
-// more.
-pub proof fn more_repeaters_have_no_room(fewer: Circuit, more: Circuit, light: Nanowatts) {
+// If there's no room for the weakest light, there's none for it or any stronger light with as many
+// repeaters or more.
+pub proof fn more_repeaters_have_no_room(
+  fewer: Circuit,
+  more: Circuit,
+  weakest: Nanowatts,
+  light: Nanowatts,
+) {
   require more.supply == fewer.supply, more.repeater == fewer.repeater, more.length == fewer.length
   require more.repair_meters == fewer.repair_meters
-  require more.repeaters >= fewer.repeaters, not fewer.has_room_for(1)
+  require more.repeaters >= fewer.repeaters, light >= weakest, not fewer.has_room_for(weakest)
   claim not more.has_room_for(light)
 
   spec millivolts = fewer.supply.max_millivolts - 2
   prove every milliamps in 1..=fewer.supply.max_milliamps {
     if more.has_spare(light, millivolts, milliamps, 1) {
-      fewer.has_spare(1, millivolts, milliamps, 1)
+      fewer.has_spare(weakest, millivolts, milliamps, 1)
     }
   }
 }

@@ -13,6 +13,8 @@ pub type Dollars = Int where 0 <= it <= 1_000_000_000
 pub data Cable {
   route: Route,
   optics: Optics,
+  // In each channel. If it's none, each design chooses its own.
+  specified_light: Nanowatts? = none,
   supply: Supply,
   wear: Wear,
   efficiency: Efficiency,
@@ -61,7 +63,7 @@ pub fn Cable.total_gain_db(self, layout: Layout) -> F64 {
 }
 
 // What keeps a design's light from being stronger.
-pub type LightLimit = distortion | amplifier | voltage
+pub type LightLimit = distortion | amplifier | voltage | specified
 
 // The best that a cable can do with some number of repeaters, at end of life.
 pub data Design {
@@ -131,30 +133,55 @@ pub spec fn Cable.rates(self, design: Design) -> Bool {
 pub spec fn Cable.has_best_light(self, design: Design) -> Bool {
   clearest = @optics.clearest_light(@chain(design.layout))
   design.light <= clearest <= @optics.max_light
+    and design.light_limit != :specified
     and (design.light_limit == :voltage) == (design.light < clearest)
     and every stronger in design.light + 1..=clearest {
       not @circuit(design.layout.positions.size).has_room_for(stronger)
     }
 }
 
-// Chooses the light power for a layout. Returns none if one shore can't feed that many repeaters.
+// True if the design has exactly the light that was specified, or if none was, the best.
+pub spec fn Cable.has_right_light(self, design: Design) -> Bool {
+  match @specified_light {
+    some(light) => design.light == light and design.light_limit == :specified
+    none => @has_best_light(design)
+  }
+}
+
+// The least light that a design may have.
+pub spec fn Cable.weakest_light(self) -> Nanowatts { @specified_light else 1 }
+
+// Returns the light for a chain and what limits it, or none if the circuit can't feed it. A
+// specified light is never dimmed to fit.
+fn Cable.choose_light(self, chain: Chain, circuit: Circuit) -> (Nanowatts, LightLimit)? {
+  if @specified_light is some(light) {
+    return if circuit.can_feed(light) { (light, :specified) } else { none }
+  }
+
+  clearest = @optics.clearest_light(chain)
+  light = try circuit.most_light(clearest)
+  (light, light_limit(light < clearest, light == @optics.max_light))
+}
+
+// Works out the design for a layout. Returns none if one shore can't feed that many repeaters.
 fn Cable.design(self, layout: Layout) -> Design? {
   proved require layout.route == @route
   claim if result is some(design) { @supports(design) and design.layout == layout }
-  claim if result is some(design) { @rates(design) and @has_best_light(design) }
+  claim if result is some(design) { @rates(design) and @has_right_light(design) }
   claim if result is some(design) { @can_always_feed(design) }
-  claim if result is none { not @circuit(layout.positions.size).has_room_for(1) }
+  claim if result is none {
+    not @circuit(layout.positions.size).has_room_for(@weakest_light())
+  }
 
   repeaters = layout.repeaters()
   chain = Chain { spans: repeaters + 1, total_gain_db: @total_gain_db(layout) }
   circuit = @circuit(repeaters)
-  clearest = @optics.clearest_light(chain)
-  light = try circuit.most_light(clearest)
+  (light, limit) = try @choose_light(chain, circuit)
   quality = @optics.quality(chain, light)
   chosen = Design {
     layout,
     light,
-    light_limit: light_limit(light < clearest, light == @optics.max_light),
+    light_limit: limit,
     quality,
     feed: circuit.feed(light),
     megabits_per_second: @optics.megabits_per_second(quality),
@@ -218,14 +245,16 @@ pub type Study {
   pub readonly end: End,
 }
   claim every design in @designs { @cable.supports(design) and @cable.can_always_feed(design) }
-  claim every design in @designs { @cable.rates(design) and @cable.has_best_light(design) }
+  claim every design in @designs { @cable.rates(design) and @cable.has_right_light(design) }
   claim every count, design in @designs { design.layout.positions.size == count }
   // A cable without repeaters needs no power, so it always has a design.
   claim @designs.size >= 1
-  // If the study ends for lack of power, no higher count has room for any light.
+  // If the study ends for lack of power, no higher count has room for any light that's allowed.
   claim if @end == :no_power {
     every count in @designs.size..=max_length {
-      every light: Nanowatts { not @cable.circuit(count).has_room_for(light) }
+      every light: Nanowatts {
+        if light >= @cable.weakest_light() { not @cable.circuit(count).has_room_for(light) }
+      }
     }
   }
 
@@ -249,9 +278,16 @@ pub fn Study.of(cable: Cable) -> Study {
 
     design = cable.design(layout) else {
       prove every count in designs.size..=max_length {
-        every light: Nanowatts { not cable.circuit(count).has_room_for(light) }
+        every light: Nanowatts {
+          if light >= cable.weakest_light() { not cable.circuit(count).has_room_for(light) }
+        }
       } by {
-        feed.more_repeaters_have_no_room(cable.circuit(designs.size), cable.circuit(count), light)
+        feed.more_repeaters_have_no_room(
+          cable.circuit(designs.size),
+          cable.circuit(count),
+          cable.weakest_light(),
+          light,
+        )
       }
 
       return Study { cable, designs, end: :no_power }

@@ -1,6 +1,6 @@
 import random
 import ./route { Stretch }
-import ./samples { pacific, random_equipment, random_wear }
+import ./samples { pacific, random_equipment, random_light, random_wear }
 
 fn recommendation(cable: Cable) -> Design {
   Study.of(cable).recommended() else panic("this cable should have a design")
@@ -151,6 +151,13 @@ fn model_snr(cable: Cable, spans: [Int], watts: F64, slack_volts: F64) -> F64? {
   model_signal(cable, spans, model_repairs(cable, spans), watts)
 }
 
+fn model_megabits(cable: Cable, snr: F64) -> F64 {
+  fiber = cable.optics
+  gap = F64(10).pow(fiber.coding_gap_db / 10.0)
+  symbols = F64(fiber.fiber_pairs * fiber.channels) * 2.0 * fiber.symbols_per_second
+  symbols * (1.0 + snr / gap).log2() / 1e6
+}
+
 fn random_cable(edit rng: random.Rng) -> Cable {
   var cable = pacific
   cable.route.length = 200_000 + rng.below(1_000_000)
@@ -190,6 +197,7 @@ test "every design's figures follow the formulas, at its own light" (seed: u32) 
   var rng = random.new(seed)
   var cable = random_equipment(edit rng)
   cable.wear = each(cable.wear, random_wear(edit rng, 30))
+  cable.specified_light = each(none, random_light(edit rng, cable))
   fiber = cable.optics
   for count, design in Study.of(cable).designs {
     spans = design.layout.spans()
@@ -197,10 +205,7 @@ test "every design's figures follow the formulas, at its own light" (seed: u32) 
     snr = model_snr(cable, spans, watts, -1e-6) else panic("the design is over the voltage limit")
     expect design.quality.margin_db.is_near(10.0 * snr.log10() - fiber.required_snr_db, 1e-9)
 
-    gap = F64(10).pow(fiber.coding_gap_db / 10.0)
-    symbols = F64(fiber.fiber_pairs * fiber.channels) * 2.0 * fiber.symbols_per_second
-    megabits = symbols * (1.0 + snr / gap).log2() / 1e6
-    expect -1e-3 <= megabits - F64(design.megabits_per_second) <= 1.0 + 1e-3
+    expect -1e-3 <= model_megabits(cable, snr) - F64(design.megabits_per_second) <= 1.0 + 1e-3
 
     for_cable = F64(cable.route.length) / 1000.0 * F64(cable.dollars_per_km)
     dollars = for_cable + F64(count * cable.dollars_per_repeater)
@@ -230,6 +235,7 @@ test "a design names the limit that its light has reached" (seed: u32) {
       :distortion => expect F64(design.light).is_near(ideal, 0.5001)
       :amplifier => expect design.light == fiber.max_light and F64(design.light) <= ideal + 0.5001
       :voltage => expect not cable.circuit(count).can_feed(design.light + 1)
+      :specified => panic("no light was specified")
     }
   }
 }
@@ -286,7 +292,8 @@ test "counts are placed as on aged fiber, and tried until one raises the noise w
 test "the first day has the design's positions and light on new cable" (seed: u32) {
   var rng = random.new(seed)
   new = random_equipment(edit rng)
-  cable = Cable { ..new, wear: random_wear(edit rng, 30) }
+  var cable = Cable { ..new, wear: random_wear(edit rng, 30) }
+  cable.specified_light = each(none, random_light(edit rng, cable))
   for count, design in Study.of(cable).designs {
     day = cable.first_day(design)
     spans = design.layout.spans()
@@ -303,6 +310,7 @@ test "a design stays within one shore's limits after any number of its repairs" 
   var rng = random.new(seed)
   var cable = random_equipment(edit rng)
   cable.wear = random_wear(edit rng, 30)
+  cable.specified_light = each(none, random_light(edit rng, cable))
   for count, design in Study.of(cable).designs {
     watts = F64(design.light) * 1e-9
     for repairs in 0..=cable.wear.repairs {
@@ -324,6 +332,7 @@ test "no even spread of the repairs, at any age, is worse than the margin that's
   var rng = random.new(seed)
   var cable = random_equipment(edit rng)
   cable.wear = random_wear(edit rng, 20)
+  cable.specified_light = each(none, random_light(edit rng, cable))
   var younger = copy cable
   younger.wear.aging_db_per_km *= each(0.0, 0.5, 1.0)
   for design in Study.of(cable).designs.first_items(7) {
@@ -338,5 +347,70 @@ test "no even spread of the repairs, at any age, is worse than the margin that's
         expect model_margin(younger, spans, repairs, watts) >= design.quality.margin_db - 1e-9
       }
     }
+  }
+}
+
+test "a specified light is kept, whether a weaker or a stronger one would be clearer" {
+  var cable = pacific
+  cable.route.length = 600_000
+  clearest = recommendation(cable)
+  cable.specified_light = clearest.light + each(-100_000, 100_000)
+  for design in Study.of(cable).designs {
+    expect design.light == cable.specified_light and design.light_limit == :specified
+  }
+
+  expect recommendation(cable).megabits_per_second < clearest.megabits_per_second
+}
+
+test "a specified light may use the last millivolt, and isn't dimmed to fit another repeater" {
+  var cable = Cable { ..pacific, specified_light: 417_656 }
+  cable.supply.max_millivolts = cable.circuit(90).feed(417_656).millivolts()
+  expect recommendation(cable).layout.repeaters() == 90
+
+  cable.supply.max_millivolts -= 1
+  study = Study.of(cable)
+  expect study.end == :no_power and study.designs.size == 90
+}
+
+test "a specified light moves no repeater, and drops only the counts that can't be fed with it" (
+  seed: u32,
+) {
+  var rng = random.new(seed)
+  var cable = random_equipment(edit rng)
+  cable.wear = each(cable.wear, random_wear(edit rng, 30))
+  free = Study.of(cable)
+  light = random_light(edit rng, cable)
+  study = Study.of(Cable { ..cable, specified_light: light })
+  for count, design in study.designs {
+    expect design.light == light and design.layout == free.designs[count].layout
+  }
+
+  if study.designs.size == free.designs.size {
+    expect study.end == free.end
+  } else {
+    next = free.designs[study.designs.size].layout
+    expect study.end == :no_power
+    expect model_snr(cable, next.spans(), F64(light) * 1e-9, 0.02) is none
+  }
+}
+
+test "no count with the specified light beats the recommendation, even past the study's end" (
+  seed: u32,
+) {
+  var rng = random.new(seed)
+  var cable = random_equipment(edit rng)
+  cable.wear = each(cable.wear, random_wear(edit rng, 0))  // With repairs, a later count may.
+  light = random_light(edit rng, cable)
+  cable.specified_light = light
+  study = Study.of(cable)
+  var layout = Layout.without_repeaters(cable.route)
+  for _ in 0..study.designs.size + 10 {
+    if model_snr(cable, layout.spans(), F64(light) * 1e-9, 0.02) is some(snr)
+        and 10.0 * snr.log10() >= cable.optics.required_snr_db + 1e-9 {
+      best = study.recommended() else panic("this count works")
+      expect model_megabits(cable, snr) <= F64(best.megabits_per_second) + 1.0 + 1e-3
+    }
+
+    layout = placement.add_repeater(layout, cable.aged_loss()) else return
   }
 }

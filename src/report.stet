@@ -118,6 +118,7 @@ table limit_words(limit: LightLimit) -> Str {
   :distortion => "limited by distortion"
   :amplifier  => "limited by the amplifiers"
   :voltage    => "limited by the voltage"
+  :specified  => "as specified"
 }
 
 fn feed_words(cable: Cable, design: Design) -> Text {

@@ -1,6 +1,6 @@
 import random
 import ./route { Stretch }
-import ./samples { pacific, random_equipment, random_wear }
+import ./samples { pacific, random_equipment, random_light, random_wear }
 
 fn line_of(text: Str, label: Str) -> Str {
   text.lines().first_where(line => line.starts_with(label)) else panic("no {label} line")
@@ -36,7 +36,8 @@ fn rows_of(text: Str, label: Str) -> List<Str> {
 
 test "a design is printed with its own figures and positions" (seed: u32) {
   var rng = random.new(seed)
-  cable = random_equipment(edit rng)
+  var cable = random_equipment(edit rng)
+  cable.specified_light = each(none, random_light(edit rng, cable))
   study = Study.of(cable)
   count = rng.below(study.designs.size)
   design = study.designs[count]
@@ -72,7 +73,9 @@ test "a design is printed with its own figures and positions" (seed: u32) {
 
 test "each row of the tradeoff has its own count's figures and remarks" (seed: u32) {
   var rng = random.new(seed)
-  study = Study.of(random_equipment(edit rng))
+  var cable = random_equipment(edit rng)
+  cable.specified_light = each(none, random_light(edit rng, cable))
+  study = Study.of(cable)
   rows = rows_of(Report.of(study, 0, true).text, "Repeaters ")
   expect rows.size == study.designs.size
   for count, design in study.designs {

@@ -1,6 +1,6 @@
 // Cables that several modules' tests share.
 import random
-import ./feed { Supply }
+import ./feed { Nanowatts, Supply }
 import ./optics { Optics }
 import ./planner { Cable }
 import ./route { Route, Stretch }
@@ -72,4 +72,9 @@ pub fn random_wear(edit rng: random.Rng, most_repairs: Int) -> Wear {
     db_per_repair: F64(rng.below(21)) / 2.0,
     meters_per_repair: rng.below(1 + Int(10).pow(rng.below(6))),
   }
+}
+
+// Returns a light that the cable's amplifiers can emit.
+pub fn random_light(edit rng: random.Rng, cable: Cable) -> Nanowatts {
+  1 + rng.below(cable.optics.max_light)
 }
