@@ -141,6 +141,9 @@ test "a mistake in an option is named, and nothing is planned" with scenarios {
     ("--efficiency", "100.01"),
     ("--distortion", "-1"),
     ("--max-voltage", "-1"),
+    ("--total-light", "-0.5"),
+    ("--total-light", "nan"),
+    ("--total-light", "17dBm"),
     ("--repeaters", "-1"),
     ("--aging", "0.11"),
     ("--aging", "nan"),
@@ -301,5 +304,16 @@ test "a margin on the first day doesn't save a design that's too weak later" wit
       ..refusal(1, "this design is 0.04 dB short of the required signal at end of life"),
       stdout: expected_report("too_weak"),
     }
+  })
+}
+
+test "a total light that's out of range, or above --max-light, is refused" with scenarios {
+  (value, message) = each(
+    ("-0.5", "--total-light: has to be from 0 to 30 dBm"),
+    ("24", "--total-light gives each channel more than --max-light"),
+  )
+  with_tool(() => {
+    expect plan("--length 600 --max-voltage 15 --total-light {value}")
+      == refusal(2, "{message} (see --help)")
   })
 }

@@ -31,6 +31,14 @@ pub data Quality { over_noise_db: F64, over_distortion_db: F64, snr_db: F64, mar
 
 pub fn dbm(light: Nanowatts) -> F64 { decibels.from_ratio(F64(light) / 1e6) }
 
+// Returns one channel's share of a fiber's total power, to the nearest nanowatt with a half rounded
+// up, or none if that's out of range. A share can only end in exactly a half at a multiple of 10
+// dBm, where `pow` is exact and `decibels.to_ratio` isn't.
+pub fn channel_light(total_dbm: F64, channels: Channels) -> Nanowatts? {
+  total_nanowatts = F64(10).pow(total_dbm / 10.0) * 1e6
+  Nanowatts.of(try (total_nanowatts / F64(channels)).round().to_int())
+}
+
 fn Optics.noise_db_watts(self, chain: Chain) -> F64 {
   decibels.from_ratio(photon_joules * @symbols_per_second) + @noise_figure_db + chain.total_gain_db
 }

@@ -47,3 +47,34 @@ test "a loss that overflows a float as a ratio leaves no capacity" {
   quality = typical.quality(chain, typical.clearest_light(chain))
   expect quality.margin_db.is_finite() and typical.megabits_per_second(quality) == 0
 }
+
+test channel_light {
+  17.0, 120 => 417_656
+  18.5, 120 => 589_955
+  0.0, 1000 => 1000
+  30.0, 10  => 100_000_000
+  30.0, 9   => none
+}
+
+test "a whole number of milliwatts is shared exactly, with a half rounded up" {
+  (total_dbm, total_nanowatts) =
+    each((0.0, 1_000_000), (10.0, 10_000_000), (20.0, 100_000_000), (30.0, 1_000_000_000))
+  for channels in 1..=1000 {
+    nearest = (2 * total_nanowatts + channels) / (2 * channels)
+    expect channel_light(total_dbm, channels) == Nanowatts.of(nearest)
+  }
+}
+
+test "any total is within half a nanowatt for each channel of what they carry" (
+  step: u16,
+  channels: Channels,
+) {
+  total_dbm = 20.0 * F64(step) / 65_535.0
+  light = channel_light(total_dbm, channels) else panic("100 mW is in range")
+  expect dbm_of(F64(light) - 0.5, channels) <= total_dbm + 1e-12
+  expect dbm_of(F64(light) + 0.5, channels) >= total_dbm - 1e-12
+}
+
+fn dbm_of(nanowatts: F64, channels: Channels) -> F64 {
+  10.0 * (nanowatts * F64(channels) / 1e6).log10()
+}

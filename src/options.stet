@@ -13,6 +13,7 @@ type Hundredths = Decimal(2)
 type Length = Thousandths where 0.001 <= it <= 50_000, "has to be from 0.001 to 50000 km"
 type Loss = F64 where 0.0 < it <= 1.0, "has to be above 0 and at most 1 dB/km"
 type Decibels = F64 where 0.0 <= it <= 50.0, "has to be from 0 to 50 dB"
+type TotalLight = F64 where 0.0 <= it <= 30.0, "has to be from 0 to 30 dBm"
 type Percent = Hundredths where 0.1 <= it <= 100, "has to be from 0.1 to 100 percent"
 type Distortion = F64 where 0.0 <= it <= 1e6, "has to be from 0 to 1000000 per square watt"
 type Kilovolts = Thousandths where 0 <= it <= 1000, "has to be from 0 to 1000 kV"
@@ -39,6 +40,7 @@ pub data Options {
   channels: Channels = 120,           // channels in each fiber
   symbol_rate: Gigabaud = 35.0,       // each channel's symbol rate
   max_light: Positive = 2,            // the most that an amplifier emits in each channel
+  total_light: TotalLight?,           // an amplifier's set output, for all of one fiber's channels
   required_snr: Decibels = 6.0,       // the signal-to-noise ratio that the receivers need
   coding_gap: Decibels = 3.0,         // how far the receivers fall short of Shannon's limit
   resistance: Positive = 1,           // the power conductor's resistance
@@ -55,7 +57,10 @@ pub data Options {
   all: Bool,                          // list every repeater count that was tried
 }
   where avoid.all(range => range.stretch.last <= length.units),
-    "a stretch to --avoid goes past the end of the route"
+    "a stretch to --avoid goes past the end of the route",
+    total_light is not some(dbm)
+      or (optics.channel_light(dbm, channels) is some(light) and light <= max_light.units * 1000),
+    "--total-light gives each channel more than --max-light"
 
 pub Options is cli.Cli {
   length as "--length KM",
@@ -67,6 +72,7 @@ pub Options is cli.Cli {
   avoid as "--avoid KM-KM",
   symbol_rate as "--symbol-rate GBD",
   max_light as "--max-light MW",
+  total_light as "--total-light DBM",
   required_snr as "--required-snr DB",
   coding_gap as "--coding-gap DB",
   resistance as "--resistance OHMS/KM",
@@ -139,6 +145,11 @@ pub fn Options.cable(self) -> Cable {
       symbols_per_second: @symbol_rate * 1e9,
       required_snr_db: @required_snr,
       coding_gap_db: @coding_gap,
+    },
+    specified_light: if @total_light is some(dbm) {
+      optics.channel_light(dbm, @channels)
+    } else {
+      none
     },
     supply: Supply {
       max_millivolts: @max_voltage.units * 1000,

@@ -6,6 +6,7 @@ test "every option reaches the cable in the right unit" {
     + " --max-light 0.9 --required-snr 10 --coding-gap 11 --resistance 1.2 --max-current 1.3"
     + " --overhead 14 --earth-potential 0.15 --cable-cost 16 --repeater-cost 17"
     + " --aging 0.018 --repairs 19 --repair-loss 2.5 --repair-cable 0.021"
+    + " --total-light 3"
   cable = cli.parse<Options>("repeaters", arguments.words().list()).cable()
   expect cable == Cable {
     route: Route { length: 1001, forbidden: [Stretch { first: 250, last: 500 }] },
@@ -20,6 +21,7 @@ test "every option reaches the cable in the right unit" {
       required_snr_db: 10.0,
       coding_gap_db: 11.0,
     },
+    specified_light: 285_037,
     supply: Supply {
       max_millivolts: 5_500_000,
       max_milliamps: 1300,
@@ -113,4 +115,20 @@ test "a value that's finer than its option's unit is refused, and not rounded" {
     ("--repair-cable", "1.0005"),
   )
   expect not accepts(option, value)
+}
+
+test "--total-light takes 0 to 30 dBm" {
+  option = "--max-light 100 --total-light"
+  expect accepts(option, "0") and accepts(option, "30")
+  expect not accepts(option, "-0.001") and not accepts(option, "30.001")
+}
+
+test "a channel's light, once it's rounded, may equal --max-light but not pass it" {
+  // These are 1 mW, 0.46 nW more and 0.69 nW more.
+  option = "--channels 100 --max-light 1 --total-light"
+  expect accepts(option, "20") and accepts(option, "20.000002")
+  expect not accepts(option, "20.000003")
+
+  expect accepts("--channels 10 --max-light 100 --total-light", "30")
+  expect not accepts("--channels 1 --max-light 100 --total-light", "30")
 }
