@@ -261,10 +261,11 @@ test "repairs raise the gains of the longest spans, and move no repeater" with s
 }
 
 const end_of_life_reports = embed "../test/end_of_life/"
+const total_light_reports = embed "../test/total_light/"
 
-fn expected_report(name: Str) -> Str {
-  (_, bytes) = end_of_life_reports.first_where(((file, _)) => file == "{name}.out")
-    else panic("no report {name}")
+fn expected_report(reports: [(Str, [u8])], name: Str) -> Str {
+  (_, bytes) =
+    reports.first_where(((file, _)) => file == "{name}.out") else panic("no report {name}")
   bytes.utf8() else panic("a report is text")
 }
 
@@ -289,7 +290,8 @@ test "whole reports for the end of a cable's life" with scenarios {
     ),
   )
   with_tool(() => {
-    expect plan("{route} {wear}") == CommandResult { exit_code: 0, stdout: expected_report(name) }
+    expect plan("{route} {wear}")
+      == CommandResult { exit_code: 0, stdout: expected_report(end_of_life_reports, name) }
   })
 }
 
@@ -302,7 +304,7 @@ test "a margin on the first day doesn't save a design that's too weak later" wit
     route = "--length 600 --max-voltage 1 --required-snr 20"
     expect plan("{route} --aging 0.005 --repairs 1 --repeaters 4") == CommandResult {
       ..refusal(1, "this design is 0.04 dB short of the required signal at end of life"),
-      stdout: expected_report("too_weak"),
+      stdout: expected_report(end_of_life_reports, "too_weak"),
     }
   })
 }
@@ -315,5 +317,56 @@ test "a total light that's out of range, or above --max-light, is refused" with 
   with_tool(() => {
     expect plan("--length 600 --max-voltage 15 --total-light {value}")
       == refusal(2, "{message} (see --help)")
+  })
+}
+
+test "whole reports for a supplier's amplifier" with scenarios {
+  (name, arguments) = each(
+    ("plain", "--length 600 --total-light 17"),
+    ("worn", "--length 500 --total-light 18.5 --aging 0.005 --repairs 3 --avoid 180-290"),
+    ("too_bright", "--length 150 --total-light 23 --distortion 900 --all"),
+    ("half_nanowatt", "--length 100 --total-light 0 --channels 128 --repeaters 0"),
+    ("at_max_light", "--length 200 --total-light 20 --channels 100 --max-light 1 --repeaters 2"),
+  )
+  with_tool(() => {
+    stdout = expected_report(total_light_reports, name)
+    expect plan("--max-voltage 15 {arguments}") == CommandResult { exit_code: 0, stdout }
+  })
+}
+
+test "a refusal says that the light was specified, unless it's for lack of power" with scenarios {
+  with_tool(() => {
+    nearest = "no design works: the nearest has"
+    expect plan("--length 600 --max-voltage 15 --total-light 6 --required-snr 20") == refusal(
+      1,
+      "{nearest} 20 repeaters and is 3.46 dB short of the required signal, "
+        + "with spans of up to 28.572 km and its light as specified",
+    )
+
+    unfed = "--length 1000 --max-voltage 0.7"
+    expect plan(unfed).exit_code == 0
+
+    weak = plan("{unfed} --total-light 23")
+    expect weak.exit_code == 1
+      and weak.stdout == ""
+      and weak.stderr.starts_with("repeaters: {nearest}")
+    expect weak.stderr.ends_with(", and one shore can't power another repeater\n")
+  })
+}
+
+test "a count that one shore can't feed with the specified light is never shown" with scenarios {
+  with_tool(() => {
+    route = "--length 9000 --max-voltage 15"
+    expect plan("{route} --repeaters 150").exit_code == 0
+
+    // Each repeater draws 58.46 W, and 14,100 V across 9000 ohms can deliver 5522.5 W.
+    reason = "Tried up to 94 repeaters: one shore can't power another repeater."
+    expect plan("{route} --total-light 17 --repeaters 95") == refusal(1, "no such design. {reason}")
+
+    rows = tradeoff_rows(plan("{route} --total-light 17 --all").stdout)
+    expect rows.size == 95 and rows[94].ends_with("recommended")
+    for row in rows {
+      expect row.words().get(1) == "-3.79" and thousandths(row.words().get(3)) <= 15_000_000
+    }
   })
 }
