@@ -106,6 +106,8 @@ pub proof fn more_repeaters_have_no_room(
   claim not more.has_room_for(light)
 
   spec millivolts = fewer.supply.max_millivolts - 2
+  spec signals = fewer.repeater.signals
+  prove fewer.repeaters * signals * weakest <= more.repeaters * signals * light
   prove every milliamps in 1..=fewer.supply.max_milliamps {
     if more.has_spare(light, millivolts, milliamps, 1) {
       fewer.has_spare(weakest, millivolts, milliamps, 1)

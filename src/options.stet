@@ -128,6 +128,13 @@ pub fn Options.cable(self) -> Cable {
     and result.overhead_milliwatts == @overhead.units
   claim identical(result.optics.required_snr_db, @required_snr)
 
+  // A light is specified just when --total-light was given, and is one channel's share of it.
+  claim match @total_light {
+    some(dbm) =>
+      result.specified_light is some(light) and light == optics.channel_light(dbm, @channels)
+    none => result.specified_light is none
+  }
+
   // The wear is what was entered.
   claim result.wear.repairs == @repairs and result.wear.meters_per_repair == @repair_cable.units
   claim identical(result.wear.aging_db_per_km, @aging)
@@ -183,5 +190,19 @@ pub proof fn recommendation_obeys_the_options(options: Options) {
           position < range.stretch.first or position > range.stretch.last
         }
       }
+  }
+}
+
+// Every design that can be shown or listed has the supplier's light if there is one, and never more
+// than an amplifier can emit.
+pub proof fn every_design_has_an_allowed_light(options: Options) {
+  claim if Study.of(options.cable()) returns study {
+    every design in study.designs {
+      design.light <= options.max_light.units * 1000
+        and (design.light_limit == :specified) == (options.total_light is not none)
+        and if options.total_light is some(dbm) {
+          design.light == optics.channel_light(dbm, options.channels)
+        }
+    }
   }
 }
