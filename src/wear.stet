@@ -43,6 +43,8 @@ pub fn Wear.repairs_by_span(self, spans: [Meters]) -> List<Repairs> {
 
   var longest_first = List.filled_by(spans.size, index => index)
   longest_first.sort_by_int(index => -spans[index])
+
+  // The sort is stable, so equal spans stay in order from the first shore.
   prove every b in 0..spans.size {
     every a in 0..b { comes_before(spans, longest_first[a], longest_first[b]) }
   }
