@@ -3,7 +3,8 @@
 Chooses the amplifier spacing and light power that give an undersea cable the most capacity that one
 shore can power. For each repeater count, it places the repeaters around the stretches where they
 can't lie, and balances noise against distortion within the voltage limit. Given an allowance for
-aging and repairs, it designs for the end of the cable's life.
+aging and repairs, it designs for the end of the cable's life. Given a supplier's amplifier, it
+keeps to that amplifier's light.
 
 ## Running it
 Build it with `stet release -o out/repeaters`, and then:
@@ -78,6 +79,30 @@ wherever the repairs really fall, **if no span gets two more than another.**
 in that way.** Counts are tried until another repeater has no room, can't be powered, or would raise
 the noise at end of life. A higher count, or positions chosen around the repairs, might carry more.
 
+## Planning around a supplier's amplifier
+Suppliers sell amplifiers with a set output. Give `--total-light DBM`, from 0 to 30, as on the data
+sheet: the power of all of one fiber's channels together. The command then keeps to that light, even
+where another would give a clearer signal. To compare two offers, run it once for each. The route
+above without its stretches, and with `--total-light 17`, gives this, with more rows:
+
+    Recommended: 94 repeaters
+    Capacity  365.84 Tb/s in each direction
+    Light     0.417656 mW (-3.79 dBm) per channel, as specified
+    Margin    4.48 dB over the 6.00 dB required
+    Feed      14966 V at 0.781 A from one shore, of 15000 V allowed
+
+    Tried up to 94 repeaters: one shore can't power another repeater.
+
+- A channel's light is the total divided by `--channels`, to the nearest nanowatt, with a half
+  rounded up. Every amplifier emits it, on the first day and at end of life.
+- If that's above `--max-light`, which is 2 mW by default, the command exits with 2. Equal is
+  allowed.
+- Each count's positions are the same as without the option. The light is never dimmed to fit the
+  voltage, so fewer counts may be tried. `--repeaters` and `--all` work as usual.
+
+**With `--total-light`, the promise that nothing carries more compares only designs with that
+light.**
+
 ## The model
 Each amplifier, including one on the receiving shore, restores every channel to the same power P.
 
@@ -114,12 +139,14 @@ about 0.5 dB at a signal of 6 dB, and 0.15 dB at 12. Add an allowance for those 
   longer, or as long and nearer the first shore.
 - A design's signal, margin and capacity are worked out from its own positions, and from the light
   that its feed covers. The margin is the signal less `--required-snr`.
-- That light is the one that the model calls clearest, unless the voltage holds it back. Then no
-  stronger light up to the clearest can be fed at any allowed current, with 2 mV and a microwatt for
-  each repeater to spare.
+- Without `--total-light`, that light is the one that the model calls clearest, unless the voltage
+  holds it back. Then no stronger light up to the clearest can be fed at any allowed current, with
+  2 mV and a microwatt for each repeater to spare.
+- With `--total-light`, every design has exactly the light that was worked out from it and
+  `--channels`. Working that out is only tested. Either way, no light is above `--max-light`.
 - Counts are tried from none upward, and stop only when the search finds no room, its next layout is
   no quieter at end of life, or the power runs out. If it runs out, no higher count can be fed with
-  that much to spare.
+  that much to spare, at the specified light if there is one, or else at any.
 - Among the counts that were tried, the recommended one has the most capacity of those whose margin
   isn't negative, and is the lowest in a tie. There's a recommendation whenever there's such a
   count.
@@ -142,6 +169,9 @@ crash. They don't cover running out of memory.
 - The formulas for span loss, noise, distortion, capacity and cost, at end of life and on the first
   day, against a plain version of the table above on generated equipment. The model hasn't been
   compared with a real cable.
+- Turning `--total-light` into a channel's nanowatts. Exact halves are tried for every number of
+  channels.
+- That `--total-light` moves no repeater, and that a light equal to `--max-light` is accepted.
 - How the feed's voltage divides among the conductor, the repeaters and the earth potential.
 - Reading the options' text, and their ranges and defaults.
 - That the loss, noise figure, distortion, symbol rate, coding gap, `--max-light` and prices reach
