@@ -128,8 +128,7 @@ about 0.5 dB at a signal of 6 dB, and 0.15 dB at 12. Add an allowance for those 
 - There's exactly one more span than repeaters. The spans are whole meters, add up to the route, and
   laid end to end put each repeater at its position.
 - No repeater sits in a stretch that was given to `--avoid`. The search for positions always ends,
-  and never proposes such a place. Its answer is still checked on every run, and it's proved to
-  pass.
+  never crashes, and never proposes such a place.
 - Every design's feed from one shore is within the voltage and current limits, and in total covers
   the conductor with all its repair cable, the earth potential and every repeater, with no rounding
   in its favor.
@@ -137,26 +136,33 @@ about 0.5 dB at a signal of 6 dB, and 0.15 dB at 12. Add an allowance for those 
   allowance, at the current that then needs the least voltage.
 - Sharing out the repairs loses none. A span gets at most one more than another, and only if it's
   longer, or as long and nearer the first shore.
-- A design's signal, margin and capacity are worked out from its own positions, and from the light
-  that its feed covers. The margin is the signal less `--required-snr`.
-- Without `--total-light`, that light is the one that the model calls clearest, unless the voltage
-  holds it back. Then no stronger light up to the clearest can be fed at any allowed current, with
-  2 mV and a microwatt for each repeater to spare.
+- A design's signal, margin and capacity, at the far shore and at end of life, are worked out from
+  its own positions and the light that its feed covers. The margin is the signal less
+  `--required-snr`.
+- Without `--total-light`, that light is the one that the model calls clearest, or if one shore
+  can't power that, the strongest that it can.
 - With `--total-light`, every design has exactly the light that was worked out from it and
   `--channels`. Working that out is only tested. Either way, no light is above `--max-light`.
-- Counts are tried from none upward, and stop only when the search finds no room, its next layout is
-  no quieter at end of life, or the power runs out. If it runs out, no higher count can be fed with
-  that much to spare, at the specified light if there is one, or else at any.
+- Counts are tried from none upward. They stop only when the search finds no room for another
+  repeater, adding one doesn't lower the noise at end of life, or one shore can't power it. In that
+  last case, it can't power any higher count either, with any light that's allowed.
 - Among the counts that were tried, the recommended one has the most capacity of those whose margin
   isn't negative, and is the lowest in a tie. There's a recommendation whenever there's such a
   count.
 - The design that's picked for printing is the recommended one, or the one that `--repeaters` asks
-  for. Only the best gets the verdict "Recommended". The report names a problem just when the count
-  that was asked for is too weak or wasn't tried, or if none was asked for, when no count that was
-  tried works.
+  for. Only the best gets the verdict "Recommended".
+- The report names a problem just when every count that was tried is too weak, or with
+  `--repeaters`, when that count is too weak or wasn't tried.
 
-The proofs are about runs that finish. Outside the search for positions, they don't rule out a
-crash. They don't cover running out of memory.
+**Where those proofs stop:**
+- They take the program's own figures for noise, signal and capacity. That those are right, and
+  include all the aging and repairs, is only tested.
+- They don't show that no better design exists. With repairs, a count that wasn't tried can carry
+  more, and can work even though the command says that no design does.
+- "Can't power" allows for rounding: a feed with under 2 mV, and a microwatt for each repeater, to
+  spare may count as over the limit.
+- They're about runs that finish. Outside the search for positions, they don't rule out a crash.
+  They don't cover running out of memory.
 
 **Only tested:**
 - That the positions are the quietest on aged fiber without repairs, and that there's really no room
@@ -169,6 +175,8 @@ crash. They don't cover running out of memory.
 - The formulas for span loss, noise, distortion, capacity and cost, at end of life and on the first
   day, against a plain version of the table above on generated equipment. The model hasn't been
   compared with a real cable.
+- The margin at each repeater, and that the first day's margin and capacity are for the design's
+  own positions and light.
 - Turning `--total-light` into a channel's nanowatts. Exact halves are tried for every number of
   channels.
 - That `--total-light` moves no repeater, and that a light equal to `--max-light` is accepted.
