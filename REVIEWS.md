@@ -46,3 +46,61 @@ doesn't print come from a separate model of README.md's formulas.
   route, no voltage, no cost, and a full or closed output. The 16 given cases also pass.
 - Times for up to 3,000 stretches, for regular, crowded and repeated ones, and for the longest route.
   That takes 8 s on the worst fiber, but 57 s with 100 stretches, which is no real user's input.
+
+## 2027-01-07, a second review, at b7a9e25
+One more bug of speed, which may be related to the one above. No wrong figure, broken rule or panic
+was found. `$E` is as above.
+
+### Bug: a route that has a good design can be slow too
+The first review found only refusals to be slow, with a stretch too wide to cross. Here no stretch is
+over 90 km, but the wide ones are all in one part of the route.
+
+    W=$(for k in $(seq 50 100 2950); do echo --avoid $k-$((k+90)); done)  # 30 of 90 km
+    N=$(for k in $(seq 3100 6 8914); do echo --avoid $k-$k.1; done)       # 970 of 100 m
+    tmp/main $E --length 9000 $W $N
+
+- **Right:** a design in 5 to 7 s, as README.md says for 1,000 stretches. `$W` alone takes 0.03 s,
+  and `$N` alone takes 4 s.
+- **Seen:** nothing for 31 s, and then 114 repeaters with a margin of 4.82 dB. A release takes 30 s.
+- With 2,980 stretches (`seq 3100 2 8998` in `N`), it takes **three minutes**, where README.md says
+  40 s. With 300 (`seq 3100 21 8749`), it takes 4 s, where README.md says about one.
+- With twenty stretches of 140 km in `W` (`seq 10 150 2900`), it takes 51 s. Drawing the narrow ones
+  at random is no faster, and with the wide ones at the far shore, that still takes 26 s.
+
+### Known gaps, for the owner to decide
+None of these breaks a rule, so none counts as a bug. Figures that the command doesn't print come
+from README.md's formulas.
+
+1. **With repairs, it can recommend extra repeaters whose only use is to take a share of them.**
+   `$E --length 400 --repairs 8 --avoid 0-199 --avoid 201-400` recommends seven repeaters, 333 m
+   apart, with a margin of 7.94 dB. That assumes that six of the eight repairs fall in those 2 km. If
+   they fall one every 50 km, the margin is -0.03 dB, while two repeaters would keep 0.07 dB and cost
+   $2 million less. `$E --length 300 --repairs 8 --avoid 30-270` likewise reports 5.20 dB, and has
+   -9.23 dB with evenly spaced repairs. So the first review's gap 1 also steers what's bought. Should
+   repairs be shared by length, or spans have a least length?
+2. **The voltage limit holds only if the current is turned down as repairs are made.**
+   `$E --length 2000 --max-voltage 4 --repairs 40` gives 0.867 A for the first day, and 0.792 A for
+   end of life. Left at 0.867 A, the repaired cable needs 4,016 V of the 4,000 allowed. Should the
+   report say so?
+3. **A refusal never names the current limit.** `$E --length 9000 --max-current 0.1` says that no
+   design works, with its light "limited by the voltage". That's true, but the same voltage with
+   `--max-current 0.5` has a margin of 5.08 dB. Should it name both?
+4. **Repair options without `--repairs` are silently ignored.** `$E --length 9000 --repair-loss 5
+   --repair-cable 20` recommends a design that takes all 15,000 V on its first day. Should that be
+   refused?
+
+### What was tried
+- 500 random routes of 3,000 to 14,000 km, with every number varied. Their stretches overlapped,
+  left windows of a meter, repeated regularly, lay just on the even positions, or covered the shores.
+  - For up to five counts on each, a separate search of every km and every stretch's edges found no
+    quieter positions. Without repairs, it found no quieter count where noise had ended the study.
+  - Every row's gain and margin, and the capacity, cost and exact feed, agreed with a separate model.
+    On one route, that model itself overflowed on a span of over 3,000 dB, and so gave no answer.
+  - Mirroring the route kept each count's margin. Shuffling, repeating and nesting the stretches
+    changed no byte, in a release build.
+  - Without the newer options, the output was the same as that of the builds from before each ticket.
+- About 60 more odd command lines: commas, exponents, huge and tiny numbers, minus zero, pasted lists
+  of stretches, stray operands, empty values, misspelled options and invalid UTF-8. Each was read
+  rightly or refused. One blemish: a light of 0.999 mW is shown as `-0.00 dBm`.
+- Times for about 40 more arrangements of stretches. The first review's bug is still there, and
+  takes as long with `--repeaters 5`.
