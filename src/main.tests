@@ -260,6 +260,18 @@ test "repairs raise the gains of the longest spans, and move no repeater" with s
   })
 }
 
+test "repeaters aren't bought just to take a share of the repairs" with scenarios {
+  with_tool(() => {
+    output = plan("--length 400 --max-voltage 15 --repairs 8 --avoid 0-199 --avoid 201-400").stdout
+    expect output.lines()[0] == "Recommended: 2 repeaters"
+    expect output.contains("\nMargin    0.07 dB over")
+
+    refused = plan("--length 300 --max-voltage 15 --repairs 8 --avoid 30-270")
+    expect refused.exit_code == 1 and refused.stdout == ""
+    expect refused.stderr.contains(" is 12.21 dB short of the required signal at end of life")
+  })
+}
+
 const end_of_life_reports = embed "../test/end_of_life/"
 const total_light_reports = embed "../test/total_light/"
 
