@@ -350,6 +350,43 @@ test "no even spread of the repairs, at any age, is worse than the margin that's
   }
 }
 
+// Returns how many repairs fall in each span if there's one every route's length ÷ `repairs`.
+// Distances are in units of a meter ÷ `repairs`, and the first repair is at `first`.
+fn spaced_repairs(layout: Layout, repairs: Int, first: Int) -> List<Int> {
+  var counts = List.filled(layout.repeaters() + 1, 0)
+  for index in 0..repairs {
+    place = first + index * layout.route.length
+    counts[layout.positions.count(position => position * repairs <= place)] += 1
+  }
+
+  counts
+}
+
+test "repairs at equal distances, wherever they start, aren't worse than the reported margin" (
+  seed: u32,
+) {
+  var rng = random.new(seed)
+  var cable = random_equipment(edit rng)
+  cable.wear = random_wear(edit rng, each(12, 200))
+  cable.specified_light = each(none, random_light(edit rng, cable))
+  var younger = copy cable
+  younger.wear.aging_db_per_km *= rng.float()
+  repairs = cable.wear.repairs
+  for design in Study.of(cable).designs.first_items(12) {
+    layout = design.layout
+    spans = layout.spans()
+    if spans.all(a => spans.all(b => a - b <= 1)) { continue }
+
+    // The counts only change where a repair reaches a repeater, so these starts give them all.
+    watts = F64(design.light) * 1e-9
+    for position in layout.positions + [0] {
+      counts = spaced_repairs(layout, repairs, position * repairs % cable.route.length)
+      expect model_margin(cable, spans, counts, watts) >= design.quality.margin_db - 1e-9
+      expect model_margin(younger, spans, counts, watts) >= design.quality.margin_db - 1e-9
+    }
+  }
+}
+
 test "a specified light is kept, whether a weaker or a stronger one would be clearer" {
   var cable = pacific
   cable.route.length = 600_000
