@@ -12,7 +12,8 @@ None.
 4. A recommended design's signal is strong enough for the receivers at end of life.
 5. With its chosen light, its margin is never below the one reported for end of life, with any aging
    and repairs up to the allowance. That's so wherever the repairs fall, if no span gets two more
-   than another.
+   than another. Where its spans differ by more than a meter, it's also so with a repair every
+   route's length ÷ `--repairs`, wherever the first falls.
 6. No other repeater count, placement or light power carries more data at end of life within those
    rules. With repairs, that covers only the counts that were tried, each placed as it would be on
    aged fiber without repairs. With `--total-light`, it covers only designs with that light.
@@ -51,8 +52,6 @@ None.
 - With `--aging` or `--repairs` above 0, every choice, figure, verdict and exit code is for end of
   life. `--repair-loss` and `--repair-cable` do nothing without repairs.
 - Repeaters lie where they would if `--loss` were the aged loss. Repairs don't move them.
-- Repairs are shared evenly among the spans. Those left over go one each to the longest spans, and
-  of equal spans, to the one nearest the first shore.
 - A span's gain covers its aged loss and its repairs. Its distortion doesn't change.
 - Repair cable adds to the conductor's resistance, and not to earth potential, cost, loss, positions
   or span lengths.

@@ -70,10 +70,14 @@ same positions and light do on new cable. The route above without its stretches,
            9      506.250   56.250        1    12.00      14.97
           10      562.500   56.250        0     9.00      14.73
 
-Repeaters lie where they would on fiber with the aged loss, and repairs don't move them. The repairs
-are shared evenly among the spans. Those left over go one each to the longest spans, where they hurt
-most, and of equal spans, to the one nearest the first shore. So the margin at the far shore holds
-wherever the repairs really fall, **if no span gets two more than another.**
+Repeaters lie where they would on fiber with the aged loss, and repairs don't move them. Each span
+gets repairs × its length ÷ the route's length, rounded down, or if no two spans differ by more than
+a meter, an equal share. Those left over go one each to the longest spans, where they hurt most, and
+of equal spans, to the one nearest the first shore.
+
+So the margin at the far shore holds wherever the repairs really fall, if no span gets two more than
+another. Where spans differ by more than a meter, it also holds with a repair every route's length ÷
+`--repairs`, wherever the first falls. **Repairs that bunch up in one span can leave less margin.**
 
 **With repairs, the promise that nothing carries more covers only the counts that were tried, placed
 in that way.** Counts are tried until another repeater has no room, can't be powered, or would raise
@@ -134,8 +138,8 @@ about 0.5 dB at a signal of 6 dB, and 0.15 dB at 12. Add an allowance for those 
   in its favor.
 - So is the feed for the same light on the first day, and after any number of repairs up to the
   allowance, at the current that then needs the least voltage.
-- Sharing out the repairs loses none. A span gets at most one more than another, and only if it's
-  longer, or as long and nearer the first shore.
+- Sharing out the repairs loses none. Each span gets its share, rounded down, and at most one more.
+  Those go to the longest spans, and of equal ones, to the nearest to the first shore.
 - A design's signal, margin and capacity, at the far shore and at end of life, are worked out from
   its own positions and the light that its feed covers. The margin is the signal less
   `--required-snr`.
@@ -170,8 +174,9 @@ about 0.5 dB at a signal of 6 dB, and 0.15 dB at 12. Add an allowance for those 
   a 10 km grid across an ocean.
 - That the light which the model calls clearest is so, that weaker light is worse, and that without
   repairs, no count does better once a repeater has raised the noise.
-- That the margin is never below the one for end of life, with less aging, fewer repairs or any
-  other even spread of them. Every such spread is tried on generated cables of up to seven spans.
+- That the margin is never below the one for end of life, with less aging, fewer repairs, any even
+  spread of them among the spans, or repairs at equal distances. On generated cables, every even
+  spread is tried for up to seven spans, and every start of equal distances for up to twelve.
 - The formulas for span loss, noise, distortion, capacity and cost, at end of life and on the first
   day, against a plain version of the table above on generated equipment. The model hasn't been
   compared with a real cable.

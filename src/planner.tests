@@ -102,19 +102,26 @@ fn model_volts(cable: Cable, repeaters: Int, watts: F64, fixed: F64? = none) -> 
   amps * ohms + power / amps + F64(cable.supply.earth_millivolts_per_km) / 1000.0 * km
 }
 
-// Deals out the repairs one by one, each to the first of the longest spans that have the fewest.
-fn model_repairs(cable: Cable, spans: [Int]) -> List<Int> {
-  var repairs = List.filled(spans.size, 0)
-  for _ in 0..cable.wear.repairs {
-    var next = 0
-    for at, span in spans {
-      if (repairs[at], -span) < (repairs[next], -spans[next]) { next = at }
-    }
+fn are_even(spans: [Int]) -> Bool { spans.all(a => spans.all(b => a - b <= 1)) }
 
-    repairs[next] += 1
+// Gives each span the whole repairs that its length has earned, unless the spans are even. It deals
+// out the rest one by one, each to the first of the longest spans that have been dealt the fewest.
+fn model_repairs(cable: Cable, spans: [Int]) -> List<Int> {
+  var earned = List.filled(spans.size, 0), dealt = List.filled(spans.size, 0)
+  if not are_even(spans) {
+    earned = spans.map(span => cable.wear.repairs * span / cable.route.length)
   }
 
-  repairs
+  for _ in earned.sum()..cable.wear.repairs {
+    var next = 0
+    for at, span in spans {
+      if (dealt[at], -span) < (dealt[next], -spans[next]) { next = at }
+    }
+
+    dealt[next] += 1
+  }
+
+  List.filled_by(spans.size, at => earned[at] + dealt[at])
 }
 
 // Returns the watts of noise that aged spans with these repairs add to a channel.
@@ -375,7 +382,7 @@ test "repairs at equal distances, wherever they start, aren't worse than the rep
   for design in Study.of(cable).designs.first_items(12) {
     layout = design.layout
     spans = layout.spans()
-    if spans.all(a => spans.all(b => a - b <= 1)) { continue }
+    if are_even(spans) { continue }
 
     // The counts only change where a repair reaches a repeater, so these starts give them all.
     watts = F64(design.light) * 1e-9

@@ -23,22 +23,24 @@ pub fn Wear.aged_loss(self, new_db_per_meter: F64) -> F64 {
   max(db_per_km / 1000.0, new_db_per_meter)
 }
 
-// Returns how many of the repairs each span gets. A repair multiplies its span's noise, so of all
-// the even ways to share them, this is the one that hurts most.
+// Returns how many of the repairs each span gets. A repair multiplies its span's noise, so those
+// that are left over go to the longest spans, where they hurt most.
 pub fn Wear.repairs_by_span(self, spans: [Meters]) -> List<Repairs> {
-  require spans.size >= 1
+  require spans.size >= 1, every span in spans { span >= 1 }
   claim result.size == spans.size and result.sum() == @repairs
+  claim every i in 0..spans.size { 0 <= result[i] - @whole_share(spans, i) <= 1 }
 
-  // A span gets at most one more than another, and only if it comes before it.
+  // A span gets one that's left over only if every span that comes before it does.
   claim every i in 0..spans.size {
     every j in 0..spans.size {
-      if result[i] > result[j] { result[i] == result[j] + 1 and comes_before(spans, i, j) }
+      if result[i] > @whole_share(spans, i) and result[j] == @whole_share(spans, j) {
+        comes_before(spans, i, j)
+      }
     }
   }
 
-  even_share = @repairs / spans.size
-  var shares: List<Repairs> = List.filled(spans.size, even_share)
-  left_over = @repairs % spans.size
+  var shares = @whole_shares(spans)
+  left_over = @repairs - shares.sum()
   if left_over == 0 { return shares }
 
   var longest_first = List.filled_by(spans.size, index => index)
@@ -49,16 +51,48 @@ pub fn Wear.repairs_by_span(self, spans: [Meters]) -> List<Repairs> {
     every a in 0..b { comes_before(spans, longest_first[a], longest_first[b]) }
   }
 
+  spec whole = shares
   for rank in 0..left_over {
-    invariant shares.size == spans.size and shares.sum() == even_share * spans.size + rank
+    invariant shares.size == spans.size and shares.sum() == whole.sum() + rank
     invariant every at, index in longest_first {
-      shares[index] == if at < rank { even_share + 1 } else { even_share }
+      shares[index] == whole[index] + if at < rank { 1 } else { 0 }
     }
 
     shares[longest_first[rank]] += 1
   }
 
   shares
+}
+
+// Returns each span's share of the repairs, rounded down.
+fn Wear.whole_shares(self, spans: [Meters]) -> List<Repairs> {
+  require spans.size >= 1, every span in spans { span >= 1 }
+  claim result.size == spans.size and 0 <= @repairs - result.sum() <= spans.size
+  claim every i in 0..spans.size { result[i] == @whole_share(spans, i) }
+
+  shortest = spans.min() else panic("there's a span")
+  if spans.all(span => span <= shortest + 1) {
+    return List.filled(spans.size, @repairs / spans.size)
+  }
+
+  length = spans.sum()
+  var shares = List<Repairs>()
+  for at, span in spans {
+    invariant 0 <= @repairs * spans[..at].sum() - shares.sum() * length <= at * length
+
+    shares.push(@repairs * span / length)
+  }
+
+  shares
+}
+
+// A span's share goes by its length, unless no two spans differ by more than a meter.
+spec fn Wear.whole_share(self, spans: [Meters], i: Int) -> Int {
+  are_even = every a in spans {
+    every b in spans { a - b <= 1 }
+  }
+
+  if are_even { @repairs / spans.size } else { @repairs * spans[i] / spans.sum() }
 }
 
 // True if span `i` is longer than span `j`, or is as long and nearer the first shore.

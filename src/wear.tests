@@ -22,11 +22,16 @@ fn shares_of(repairs: Repairs, spans: List<Meters>) -> List<Repairs> {
 }
 
 test shares_of {
-  0, [5, 7]       => [0, 0]
-  200, [1]        => [200]
-  6, [5, 9, 7]    => [2, 2, 2]
-  2, [5, 9, 7]    => [0, 1, 1]
-  7, [5, 5, 5]    => [3, 2, 2]
-  6, [5, 6, 5, 6] => [1, 2, 1, 2]
-  3, [5, 6, 5, 6] => [1, 1, 0, 1]
+  0, [5, 7]        => [0, 0]
+  200, [1]         => [200]
+  6, [5, 9, 7]     => [1, 3, 2]
+  2, [5, 9, 7]     => [0, 1, 1]
+  8, [199, 2, 199] => [4, 0, 4]
+  3, [10, 80, 10]  => [0, 3, 0]
+  4, [9, 2, 9, 9]  => [2, 0, 1, 1]
+  12, [5, 7]       => [5, 7]
+  12, [5, 6]       => [6, 6]
+  7, [5, 5, 5]     => [3, 2, 2]
+  6, [5, 6, 5, 6]  => [1, 2, 1, 2]
+  3, [5, 6, 5, 6]  => [1, 1, 0, 1]
 }
