@@ -272,6 +272,15 @@ test "repeaters aren't bought just to take a share of the repairs" with scenario
   })
 }
 
+test "with repairs, a count that works is found beyond one that raises the noise" with scenarios {
+  with_tool(() => {
+    route = "--length 600 --max-voltage 15 --avoid 370-400"
+    result = plan("{route} --repairs 7 --total-light 12 --required-snr 21.3")
+    expect result.exit_code == 0 and result.stdout.starts_with("Recommended: 25 repeaters\n")
+    expect result.stdout.contains("\nMargin    0.01 dB over")
+  })
+}
+
 const end_of_life_reports = embed "../test/end_of_life/"
 const total_light_reports = embed "../test/total_light/"
 
