@@ -296,6 +296,38 @@ test "counts are placed as on aged fiber, and tried until one raises the noise w
   }
 }
 
+// Returns the noise at end of life of each count from none to `most`, or as many as have room.
+fn model_noises(cable: Cable, most: Int) -> List<F64> {
+  var noises = List<F64>(), layout = Layout.without_repeaters(cable.route)
+  for _ in 0..=most {
+    noises.push(model_noise(cable, layout.spans(), model_repairs(cable, layout.spans())))
+    layout = placement.add_repeater(layout, cable.aged_loss()) else break
+  }
+
+  noises
+}
+
+test "noise ends the counts at the first that's as quiet as the next ten, powered or not" {
+  var rng = random.new(each(0..300))
+  var cable = random_equipment(edit rng)
+  cable.wear = random_wear(edit rng, each(12, 200))
+  cable.supply.max_millivolts *= each(1, 100)
+  study = Study.of(cable)
+  last = study.designs.size - 1
+  noises = model_noises(cable, last + 10)
+  for count in 0..=last {
+    ahead = noises[count + 1..].first_items(10)
+    if count == last and ahead.is_empty() {
+      expect study.end == :no_room
+    } else if count == last and study.end != :no_power {
+      expect study.end == :more_noise
+      expect ahead.all(noise => noise >= noises[count] * (1.0 - 1e-9))
+    } else {
+      expect ahead.any(noise => noise <= noises[count] * (1.0 + 1e-9))
+    }
+  }
+}
+
 test "the first day has the design's positions and light on new cable" (seed: u32) {
   var rng = random.new(seed)
   new = random_equipment(edit rng)
