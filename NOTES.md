@@ -31,9 +31,10 @@ None.
 - Cost doesn't affect the recommendation. If two counts have the same capacity in whole Mb/s, the
   lower one is recommended.
 - Counts are tried from none upward, until another repeater has no room, can't be powered or would
-  raise the noise at end of life. `--repeaters` refuses a count beyond that, even one that would
-  work. A saving that's too small to compute, as beside a span far too long for any light, is
-  reported as raising the noise.
+  raise the noise at end of life. With repairs, noise ends them only where none of the next ten
+  counts is quieter. `--repeaters` refuses a count beyond that, even one that would work. A saving
+  that's too small to compute, as beside a span far too long for any light, is reported as raising
+  the noise.
 - An amplifier's gain has no limit, and its noise figure and efficiency don't depend on it.
 - A margin is over the required SNR, with nothing added for what the model leaves out.
 - If an option other than `--avoid` is given twice, the last value is used.

@@ -80,8 +80,10 @@ another. Where spans differ by more than a meter, it also holds with a repair ev
 `--repairs`, wherever the first falls. **Repairs that bunch up in one span can leave less margin.**
 
 **With repairs, the promise that nothing carries more covers only the counts that were tried, placed
-in that way.** Counts are tried until another repeater has no room, can't be powered, or would raise
-the noise at end of life. A higher count, or positions chosen around the repairs, might carry more.
+in that way.** The last count tried is the first that's at least as quiet, at end of life, as each of
+the next ten that have room, powered or not. Lack of room or power ends the counts sooner. A count
+beyond those ten, or positions chosen around the repairs, might carry more, or work where the command
+says that no design does.
 
 ## Planning around a supplier's amplifier
 Suppliers sell amplifiers with a set output. Give `--total-light DBM`, from 0 to 30, as on the data
@@ -148,8 +150,9 @@ about 0.5 dB at a signal of 6 dB, and 0.15 dB at 12. Add an allowance for those 
 - With `--total-light`, every design has exactly the light that was worked out from it and
   `--channels`. Working that out is only tested. Either way, no light is above `--max-light`.
 - Counts are tried from none upward. They stop only when the search finds no room for another
-  repeater, adding one doesn't lower the noise at end of life, or one shore can't power it. In that
-  last case, it can't power any higher count either, with any light that's allowed.
+  repeater, adding one (or with repairs, any number up to ten) doesn't lower the noise at end of
+  life, or one shore can't power it. In that last case, it can't power any higher count either, with
+  any light that's allowed. That they stop at the first such count is only tested.
 - Among the counts that were tried, the recommended one has the most capacity of those whose margin
   isn't negative, and is the lowest in a tie. There's a recommendation whenever there's such a
   count.

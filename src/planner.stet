@@ -235,8 +235,72 @@ table light_limit(is_short_of_power: Bool, is_at_maximum: Bool) -> LightLimit {
 
 // Why no higher count is worth trying. Once an added repeater raises the noise, so does every later
 // one (see placement.stet), while distortion only grows and each repeater's power only shrinks.
-// With repairs, a later repeater may lower the noise again, but the study stops all the same.
+// With repairs, a later repeater may lower the noise again, so the study looks further ahead.
 pub type End = no_room | no_power | more_noise
+
+const lookahead_with_repairs = 10
+
+// Returns the layouts that follow this one, as far as the first that's quieter at end of life. It
+// fails with the reason to end the study if there's none within its lookahead.
+fn Cable.layouts_until_quieter(self, layout: Layout) -> List<Layout> fails End {
+  claim if succeeds {
+    result.size >= 1 and every at, later in result {
+      later.route == layout.route and later.positions.size == layout.positions.size + at + 1
+    }
+  }
+
+  claim never fails End.no_power
+  claim (fails End.no_room) == (@layout_after(layout, 1) is none)
+  claim fails == @is_quiet_enough_to_end(layout)
+
+  lookahead = if @wear.repairs > 0 { lookahead_with_repairs } else { 1 }
+  gain_db = @total_gain_db(layout)
+  var ahead = List<Layout>()
+  while ahead.size < lookahead {
+    invariant @layout_after(layout, ahead.size) == (ahead.last() else layout)
+    invariant every more in 1..=ahead.size {
+      @layout_after(layout, more) is some(later) and @total_gain_db(later) >= gain_db
+    }
+
+    next = placement.add_repeater(ahead.last() else layout, @aged_loss()) else {
+      prove every more in ahead.size + 1..=lookahead { @layout_after(layout, more) is none } by {
+        room_never_returns(self, layout, ahead.size + 1, more)
+      }
+
+      break
+    }
+
+    prove @layout_after(layout, ahead.size + 1) == next
+    is_no_quieter = @total_gain_db(next) >= gain_db
+    ahead.push(next)
+    if not is_no_quieter { return ahead }
+  }
+
+  fail if ahead.is_empty() { End.no_room } else { End.more_noise }
+}
+
+// The layout with `more` repeaters than this one, or none if there's no room for them.
+spec fn Cable.layout_after(self, layout: Layout, more: Int) -> Layout? {
+  if more <= 0 { return layout }
+  placement.add_repeater(try @layout_after(layout, more - 1), @aged_loss())
+}
+
+proof fn room_never_returns(cable: Cable, layout: Layout, fewer: Int, more: Int) {
+  require 1 <= fewer <= more, cable.layout_after(layout, fewer) is none
+  claim cable.layout_after(layout, more) is none
+
+  if more > fewer { room_never_returns(cable, layout, fewer, more - 1) }
+}
+
+// True if the layout is as quiet as the next, or with repairs, as each of the next ten that have
+// room.
+spec fn Cable.is_quiet_enough_to_end(self, layout: Layout) -> Bool {
+  every more in 1..=if @wear.repairs > 0 { 10 } else { 1 } {
+    if @layout_after(layout, more) is some(later) {
+      @total_gain_db(later) >= @total_gain_db(layout)
+    }
+  }
+}
 
 // A design for each repeater count that's worth trying, from none upward.
 pub type Study {
@@ -264,17 +328,17 @@ pub fn Study.of(cable: Cable) -> Study {
   // The study stops only for the reason that it gives.
   claim if result.end != :no_power {
     last = result.designs[result.designs.size - 1].layout
-    match placement.add_repeater(last, cable.aged_loss()) {
-      none => result.end == :no_room
-      some(next) =>
-        result.end == :more_noise and cable.total_gain_db(next) >= cable.total_gain_db(last)
-    }
+    cable.is_quiet_enough_to_end(last)
+      and (result.end == :no_room) == (cable.layout_after(last, 1) is none)
   }
 
-  loss = cable.aged_loss()
   var designs = List<Design>(), layout = Layout.without_repeaters(cable.route)
+  var ahead = List<Layout>()
   loop {
     invariant layout.positions.size == designs.size
+    invariant every at, later in ahead {
+      later.route == cable.route and later.positions.size == designs.size + at + 1
+    }
 
     design = cable.design(layout) else {
       prove every count in designs.size..=max_length {
@@ -294,12 +358,13 @@ pub fn Study.of(cable: Cable) -> Study {
     }
 
     designs.push(design)
-    next = placement.add_repeater(layout, loss) else return Study { cable, designs, end: :no_room }
-    if cable.total_gain_db(next) >= cable.total_gain_db(layout) {
-      return Study { cable, designs, end: :more_noise }
+
+    // No count on the way to a quieter one can end the study, since it has that one ahead too.
+    if ahead.is_empty() {
+      ahead = cable.layouts_until_quieter(layout) catch end { return Study { cable, designs, end } }
     }
 
-    layout = next
+    layout = ahead.remove(0)
   }
 }
 

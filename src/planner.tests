@@ -272,22 +272,23 @@ test "no count past the end of a study beats the best in it, whatever the equipm
   }
 }
 
-test "counts are placed as on aged fiber, and tried until one raises the noise with its repairs" (
+test "counts are placed as on aged fiber, and without repairs, tried until one raises the noise" (
   seed: u32,
 ) {
   var rng = random.new(seed)
   var cable = random_equipment(edit rng)
-  cable.wear = random_wear(edit rng, 200)
+  cable.wear = random_wear(edit rng, each(0, 200))
   study = Study.of(cable)
   var layout = Layout.without_repeaters(cable.route), before = F64.infinity()
   for design in study.designs {
     expect design.layout == layout
     noise = model_noise(cable, layout.spans(), model_repairs(cable, layout.spans()))
-    expect noise <= before * (1.0 + 1e-9)
+    if cable.wear.repairs == 0 { expect noise <= before * (1.0 + 1e-9) }
     before = noise
     layout = placement.add_repeater(layout, cable.aged_loss()) else return
   }
 
+  if cable.wear.repairs > 0 { return }
   next = model_noise(cable, layout.spans(), model_repairs(cable, layout.spans()))
   match study.end {
     :more_noise => expect next >= before * (1.0 - 1e-9)
@@ -312,6 +313,18 @@ test "noise ends the counts at the first that's as quiet as the next ten, powere
   var cable = random_equipment(edit rng)
   cable.wear = random_wear(edit rng, each(12, 200))
   cable.supply.max_millivolts *= each(1, 100)
+  if each(false, true) {
+    // This leaves room for at most a dozen repeaters, at single meters.
+    pitch = cable.route.length / (1 + rng.below(12)) + 2
+    cable.route.forbidden = []
+    for first in 1..=cable.route.length by pitch {
+      cable.route.forbidden.push(Stretch {
+        first,
+        last: min(first + pitch - 2, cable.route.length),
+      })
+    }
+  }
+
   study = Study.of(cable)
   last = study.designs.size - 1
   noises = model_noises(cable, last + 10)

@@ -32,4 +32,4 @@ Repeaters  Light dBm  Margin dB  Feed V    Tb/s  Cost $M  $k per Tb/s
         7      -2.29      17.13    1144  900.61    12.80         14.2
         8      -2.29      17.24    1219  905.65    13.20         14.6
         9      -2.29      17.30    1290  907.94    13.60         15.0  recommended
-Tried up to 15 repeaters: another repeater would add more noise than it saves.
+Tried up to 17 repeaters: another repeater would add more noise than it saves.
