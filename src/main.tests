@@ -281,6 +281,14 @@ test "with repairs, a count that works is found beyond one that raises the noise
   })
 }
 
+test "the first day has the current that the repaired cable needs" with scenarios {
+  with_tool(() => {
+    output = plan("--length 2000 --max-voltage 4 --repairs 40").stdout
+    expect output.contains("\nFeed      4000 V at 0.792 A from one shore")
+    expect output.contains("\nFirst day 718.64 Tb/s, margin 12.99 dB, 3684 V at 0.792 A\n")
+  })
+}
+
 const end_of_life_reports = embed "../test/end_of_life/"
 const total_light_reports = embed "../test/total_light/"
 
