@@ -217,6 +217,12 @@ pub fn Cable.first_day(self, design: Design) -> FirstDay {
   claim @circuit_after(design, 0).is_safely_fed(design.light, result.feed)
   claim result.feed == @circuit_after(design, 0).feed(design.light)
 
+  // The current is set once, so it has to do within the voltage limit after every repair.
+  claim every repairs in 0..=@wear.repairs {
+    @circuit_after(design, repairs)
+      .is_powered(design.light, @supply.max_millivolts, result.feed.milliamps)
+  }
+
   repeaters = design.layout.repeaters()
   total_gain_db = placement.total_gain_db(design.layout, @optics.loss_db_per_meter)
   quality = @optics.quality(Chain { spans: repeaters + 1, total_gain_db }, design.light)
