@@ -7,8 +7,9 @@ None.
 1. There is always exactly one more span than repeaters, and the span lengths, in whole meters, add
    up to the route.
 2. No repeater sits in a forbidden stretch.
-3. A recommended design stays within the voltage and current limits when it's fed from one shore
-   alone, on its first day and after any number of repairs up to the allowance.
+3. At the one current that's shown, a recommended design stays within the voltage and current limits
+   when it's fed from one shore alone, on its first day and after any number of repairs up to the
+   allowance.
 4. A recommended design's signal is strong enough for the receivers at end of life.
 5. With its chosen light, its margin is never below the one reported for end of life, with any aging
    and repairs up to the allowance. That's so wherever the repairs fall, if no span gets two more
@@ -59,8 +60,6 @@ None.
 - The report then has a `Basis` line with the whole route's aging and the repairs, and a `First day`
   line. The tradeoff's heading and a refusal for too weak a signal say `at end of life`. With
   repairs, the table of spans has a `Repairs` column.
-- The first day has the same positions and light on new, unrepaired cable, at the allowed current
-  that then needs the least voltage.
 
 ### A supplier's amplifier
 - `--total-light` takes any number of decimal places, like the other options in dB. It's the rounded

@@ -56,15 +56,16 @@ fiber (50,000 km at 1 dB/km) takes 15 seconds and 600 MB, or with the most wear,
 | `--repair-cable KM` | 0 to 100, in whole meters | 10 | The cable that one repair adds |
 
 With aging or repairs, every choice and figure is for end of life, except for one line on how the
-same positions and light do on new cable. The route above without its stretches, and with
-`--aging 0.005 --repairs 9`, gives this, with more rows:
+same positions, light and current do on new cable. The current is set once, for the cable's whole
+life. The route above without its stretches, and with `--aging 0.005 --repairs 9`, gives this, with
+more rows:
 
     Recommended: 159 repeaters
     Basis     end of life, with 45.00 dB of aging and 9 repairs
     Capacity  392.17 Tb/s in each direction
     Margin    5.17 dB over the 6.00 dB required
     Feed      15000 V at 0.776 A from one shore, of 15000 V allowed
-    First day 411.67 Tb/s, margin 5.67 dB, 14931 V at 0.779 A
+    First day 411.67 Tb/s, margin 5.67 dB, 14931 V at 0.776 A
 
     Repeater  Position km  Span km  Repairs  Gain dB  Margin dB
            9      506.250   56.250        1    12.00      14.97
@@ -125,9 +126,10 @@ Each amplifier, including one on the receiving shore, restores every channel to 
 | Feed voltage | current × conductor's ohms + length × earth potential + all repeaters' power ÷ current |
 | Cost | length × cable cost + repeaters × repeater cost |
 
-The current is the one that needs the least voltage, up to `--max-current`. This is a model for
-planning. It leaves out gain ripple and the power that noise takes from the signal, which alone costs
-about 0.5 dB at a signal of 6 dB, and 0.15 dB at 12. Add an allowance for those to `--required-snr`.
+The current is the one that needs the least voltage at end of life, up to `--max-current`. This is a
+model for planning. It leaves out gain ripple and the power that noise takes from the signal, which
+alone costs about 0.5 dB at a signal of 6 dB, and 0.15 dB at 12. Add an allowance for those to
+`--required-snr`.
 
 ## What's proved, and what's tested
 **Proved,** from the options once they're read, to the design that's handed over for printing:
@@ -139,7 +141,7 @@ about 0.5 dB at a signal of 6 dB, and 0.15 dB at 12. Add an allowance for those 
   the conductor with all its repair cable, the earth potential and every repeater, with no rounding
   in its favor.
 - So is the feed for the same light on the first day, and after any number of repairs up to the
-  allowance, at the current that then needs the least voltage.
+  allowance, at that same current.
 - Sharing out the repairs loses none. Each span gets its share, rounded down, and at most one more.
   Those go to the longest spans, and of equal ones, to the nearest to the first shore.
 - A design's signal, margin and capacity, at the far shore and at end of life, are worked out from

@@ -88,6 +88,26 @@ pub fn Repeater.microwatts(self, light: Nanowatts) -> Int {
   (@signals * light * 10).ceil_div(@efficiency) + @overhead_milliwatts * 1000
 }
 
+fn Circuit.microohms(self) -> Int { @supply.milliohms_per_km * (@length + @repair_meters) }
+
+// Returns the feed with its current set to `milliamps`.
+pub fn Circuit.feed_at(self, light: Nanowatts, milliamps: Int) -> Feed {
+  require @repeaters == 0 or milliamps >= 1
+  claim @is_powered(light, result.millivolts(), result.milliamps)
+  claim result.milliamps == if @repeaters == 0 { 0 } else { milliamps }
+
+  if @repeaters == 0 { return Feed {} }
+  feed = Feed {
+    milliamps,
+    conductor_millivolts: (milliamps * @microohms()).ceil_div(1_000_000),
+    repeater_millivolts: (@repeaters * @repeater.microwatts(light)).ceil_div(milliamps),
+    earth_millivolts: (@supply.earth_millivolts_per_km * @length).ceil_div(1000),
+  }
+
+  proof drops_cover_the_power(self, light, @repeater.microwatts(light), feed)
+  feed
+}
+
 // Returns the feed that needs the least voltage.
 pub fn Circuit.feed(self, light: Nanowatts) -> Feed {
   claim @is_powered(light, result.millivolts(), result.milliamps)
@@ -102,16 +122,7 @@ pub fn Circuit.feed(self, light: Nanowatts) -> Feed {
 
   if @repeaters == 0 { return Feed {} }
   microwatts = @repeaters * @repeater.microwatts(light)
-  microohms = @supply.milliohms_per_km * (@length + @repair_meters)
-  milliamps = best_milliamps(microwatts, microohms, @supply.max_milliamps)
-  feed = Feed {
-    milliamps,
-    conductor_millivolts: (milliamps * microohms).ceil_div(1_000_000),
-    repeater_millivolts: microwatts.ceil_div(milliamps),
-    earth_millivolts: (@supply.earth_millivolts_per_km * @length).ceil_div(1000),
-  }
-
-  proof drops_cover_the_power(self, light, @repeater.microwatts(light), feed)
+  feed = @feed_at(light, best_milliamps(microwatts, @microohms(), @supply.max_milliamps))
   prove every other in 1..=@supply.max_milliamps {
     every millivolts: Millivolts {
       if @has_spare(light, millivolts, other, 1) { feed.millivolts() <= millivolts + 2 }
@@ -130,13 +141,6 @@ spec fn needs_no_more_voltage(current: Int, other: Int, microwatts: Int, microoh
     <= (other * other * microohms + microwatts * 1_000_000) * current
 }
 
-// True if a milliamp less would need no less voltage, and a milliamp more is over the limit or
-// would need more.
-spec fn is_balanced(current: Int, limit: Int, microwatts: Int, microohms: Int) -> Bool {
-  current * (current - 1) * microohms <= microwatts * 1_000_000
-    and (current == limit or microwatts * 1_000_000 < current * (current + 1) * microohms)
-}
-
 // More current drops more voltage in the conductor and less in the repeaters. The sum is least when
 // the two are equal, which is at the square root of power over resistance. In whole milliamps, the
 // best is the n for which that ratio is from n × (n - 1) to n × (n + 1).
@@ -144,7 +148,6 @@ fn best_milliamps(microwatts: Int, microohms: Int, limit: Milliamps) -> Milliamp
   require microwatts >= 0, microohms >= 0
   claim result <= limit
   claim every other in 1..=limit { needs_no_more_voltage(result, other, microwatts, microohms) }
-  claim is_balanced(result, limit, microwatts, microohms)
 
   picowatts = i128(microwatts) * 1_000_000
   if picowatts >= i128(microohms) * (limit * (limit - 1)) {

@@ -115,55 +115,42 @@ pub proof fn more_repeaters_have_no_room(
   }
 }
 
-// With less repair cable, the feed for the same light needs no more voltage, even once it's
-// rounded.
+// With less repair cable, the same light and current need no more voltage.
 pub proof fn less_cable_needs_no_more_voltage(worn: Circuit, newer: Circuit, light: Nanowatts) {
   require newer == Circuit { ..worn, repair_meters: newer.repair_meters }
   require newer.repair_meters <= worn.repair_meters
-  claim newer.feed(light).millivolts() <= worn.feed(light).millivolts()
+  claim newer.feed_at(light, worn.feed(light).milliamps).millivolts()
+    <= worn.feed(light).millivolts()
+}
 
+// A current that's safe for a worn circuit also powers a newer one within the voltage limit.
+pub proof fn less_cable_is_powered_too(
+  worn: Circuit,
+  newer: Circuit,
+  light: Nanowatts,
+  feed: Feed,
+) {
+  require newer == Circuit { ..worn, repair_meters: newer.repair_meters }
+  require newer.repair_meters <= worn.repair_meters, worn.is_safely_fed(light, feed)
+  claim newer.is_powered(light, worn.supply.max_millivolts, feed.milliamps)
+
+  spec current = feed.milliamps
+  spec millivolts = feed.conductor_millivolts + feed.repeater_millivolts + feed.earth_millivolts
+  spec heat = current * current * worn.supply.milliohms_per_km
+  spec earth = current * worn.supply.earth_millivolts_per_km * worn.length * 1000
+  spec fixed = earth + worn.repeaters * worn.repeater.overhead_milliwatts * 1000 * 1_000_000
   if worn.repeaters > 0 {
-    less_resistance_rounds_no_higher(
-      worn.feed(light),
-      newer.feed(light),
-      worn.supply.max_milliamps,
-      worn.repeaters * worn.repeater.microwatts(light),
-      worn.supply.milliohms_per_km * (worn.length + worn.repair_meters),
-      worn.supply.milliohms_per_km * (worn.length + newer.repair_meters),
+    more_power_emits_more(
+      millivolts * current * 1_000_000 - heat * (worn.length + worn.repair_meters) - fixed,
+      worn.supply.max_millivolts * current * 1_000_000
+        - heat * (worn.length + newer.repair_meters)
+        - fixed,
+      worn.repeater.efficiency,
     )
   }
 }
 
-// At the same current, only the conductor's drop changes. If the current is higher with less
-// resistance, then each of its two drops is at most the other one was at the lower current.
-proof fn less_resistance_rounds_no_higher(
-  worn: Feed,
-  newer: Feed,
-  limit: Int,
-  microwatts: Int,
-  more_microohms: Int,
-  microohms: Int,
-) {
-  spec low = worn.milliamps
-  spec high = newer.milliamps
-
-  require 1 <= low <= limit, 1 <= high <= limit, 0 <= microohms <= more_microohms, microwatts >= 0
-  require is_balanced(low, limit, microwatts, more_microohms)
-  require is_balanced(high, limit, microwatts, microohms)
-  require worn.conductor_millivolts * 1_000_000 >= low * more_microohms
-  require worn.repeater_millivolts * low >= microwatts
-  require (newer.conductor_millivolts - 1) * 1_000_000 < high * microohms
-  require (newer.repeater_millivolts - 1) * high < microwatts
-
-  claim newer.conductor_millivolts + newer.repeater_millivolts
-    <= worn.conductor_millivolts + worn.repeater_millivolts
-
-  if high < low {
-    // Less resistance never makes a lower current the best.
-    prove high * (high + 1) <= low * (low - 1)
-  } else if high > low {
-    // The two drops trade places.
-    prove newer.conductor_millivolts <= worn.repeater_millivolts
-      and newer.repeater_millivolts <= worn.conductor_millivolts
-  }
+proof fn more_power_emits_more(less: Int, more: Int, efficiency: Efficiency) {
+  require less <= more
+  claim less * efficiency <= more * efficiency
 }

@@ -109,12 +109,15 @@ pub spec fn Cable.circuit_after(self, design: Design, repairs: Repairs) -> Circu
 }
 
 // True if one shore can feed the design's light within the limits on its first day, and after any
-// number of repairs up to the allowance.
+// number of repairs up to the allowance, without changing the design's current.
 pub spec fn Cable.can_always_feed(self, design: Design) -> Bool {
-  every repairs in 0..=@wear.repairs {
-    circuit = @circuit_after(design, repairs)
-    circuit.is_safely_fed(design.light, circuit.feed(design.light))
-  }
+  milliamps = design.feed.milliamps
+  new = @circuit_after(design, 0)
+  (new.repeaters == 0 or milliamps >= 1)
+    and new.is_safely_fed(design.light, new.feed_at(design.light, milliamps))
+    and every repairs in 0..=@wear.repairs {
+      @circuit_after(design, repairs).is_powered(design.light, @supply.max_millivolts, milliamps)
+    }
 }
 
 // The whole path of the light, as claims see it.
@@ -188,11 +191,11 @@ fn Cable.design(self, layout: Layout) -> Design? {
     dollars: (@route.length * @dollars_per_km).ceil_div(1000) + repeaters * @dollars_per_repeater,
   }
 
+  proof feed.less_cable_needs_no_more_voltage(circuit, @circuit_after(chosen, 0), light)
   prove every repairs in 0..=@wear.repairs {
-    earlier = @circuit_after(chosen, repairs)
-    earlier.is_safely_fed(light, earlier.feed(light))
+    @circuit_after(chosen, repairs).is_powered(light, @supply.max_millivolts, chosen.feed.milliamps)
   } by {
-    feed.less_cable_needs_no_more_voltage(circuit, @circuit_after(chosen, repairs), light)
+    feed.less_cable_is_powered_too(circuit, @circuit_after(chosen, repairs), light, chosen.feed)
   }
 
   chosen
@@ -209,13 +212,13 @@ pub fn Cable.qualities(self, design: Design) -> List<Quality> {
   qualities
 }
 
-// How a design's positions and light do on new, unrepaired cable.
+// How a design's positions, light and current do on new, unrepaired cable.
 pub data FirstDay { quality: Quality, feed: Feed, megabits_per_second: Int }
 
 pub fn Cable.first_day(self, design: Design) -> FirstDay {
   proved require @can_always_feed(design)
   claim @circuit_after(design, 0).is_safely_fed(design.light, result.feed)
-  claim result.feed == @circuit_after(design, 0).feed(design.light)
+  claim result.feed == @circuit_after(design, 0).feed_at(design.light, design.feed.milliamps)
 
   // The current is set once, so it has to do within the voltage limit after every repair.
   claim every repairs in 0..=@wear.repairs {
@@ -228,7 +231,9 @@ pub fn Cable.first_day(self, design: Design) -> FirstDay {
   quality = @optics.quality(Chain { spans: repeaters + 1, total_gain_db }, design.light)
   FirstDay {
     quality,
-    feed: Circuit { ..@circuit(repeaters), repair_meters: 0 }.feed(design.light),
+    feed: Circuit { ..@circuit(repeaters), repair_meters: 0 }.feed_at(
+      design.light, design.feed.milliamps,
+    ),
     megabits_per_second: @optics.megabits_per_second(quality),
   }
 }

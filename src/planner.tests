@@ -341,7 +341,7 @@ test "noise ends the counts at the first that's as quiet as the next ten, powere
   }
 }
 
-test "the first day has the design's positions and light on new cable" (seed: u32) {
+test "the first day has the design's positions, light and current on new cable" (seed: u32) {
   var rng = random.new(seed)
   new = random_equipment(edit rng)
   var cable = Cable { ..new, wear: random_wear(edit rng, 30) }
@@ -354,7 +354,12 @@ test "the first day has the design's positions and light on new cable" (seed: u3
     expect day.quality.margin_db.is_near(margin_db, 1e-9)
     expect day.quality.margin_db >= design.quality.margin_db
     expect day.megabits_per_second == new.optics.megabits_per_second(day.quality)
-    expect day.feed == new.circuit(count).feed(design.light)
+
+    // Each of the three drops is rounded up to a millivolt, and each repeater to a microwatt.
+    amps = F64(design.feed.milliamps) / 1000.0
+    extra_volts = F64(day.feed.millivolts()) / 1000.0 - model_volts(new, count, watts, fixed: amps)
+    expect day.feed.milliamps == design.feed.milliamps
+    expect -1e-6 <= extra_volts <= 0.003 + F64(count) * 1e-6 / max(amps, 0.001)
   }
 }
 
@@ -367,11 +372,10 @@ test "a design stays within one shore's limits after any number of its repairs" 
     watts = F64(design.light) * 1e-9
     for repairs in 0..=cable.wear.repairs {
       so_far = Cable { ..cable, wear: Wear { ..cable.wear, repairs } }
-      feed = so_far.circuit(count).feed(design.light)
+      feed = so_far.circuit(count).feed_at(design.light, design.feed.milliamps)
       expect feed.millivolts() <= cable.supply.max_millivolts
       expect feed.milliamps <= cable.supply.max_milliamps
 
-      // The shore needn't even change its current.
       volts = model_volts(so_far, count, watts, fixed: F64(design.feed.milliamps) / 1000.0)
       expect volts <= F64(cable.supply.max_millivolts) / 1000.0 + 1e-6
     }

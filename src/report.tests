@@ -217,6 +217,7 @@ test "wear is printed with its own figures, and only if there is any" (seed: u32
   if count > 0 {
     expect shows_volts(line, 7, day.feed.millivolts())
     expect number_in(line, 10).is_near(F64(day.feed.milliamps) / 1000.0, 1e-9)
+    expect number_in(line, 10) == number_in(line_of(text, "Feed"), 4)
   }
 
   if cable.wear.repairs == 0 { return }

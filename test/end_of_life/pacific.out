@@ -8,7 +8,7 @@ Signal    11.17 dB (11.31 dB over noise, 25.97 dB over distortion)
 Margin    5.17 dB over the 6.00 dB required
 Feed      15000 V at 0.776 A from one shore, of 15000 V allowed
           (conductor 7054 V, repeaters 7047 V, earth potential 900 V)
-First day 411.67 Tb/s, margin 5.67 dB, 14931 V at 0.779 A
+First day 411.67 Tb/s, margin 5.67 dB, 14931 V at 0.776 A
 
 Repeater  Position km  Span km  Repairs  Gain dB  Margin dB
        1       56.250   56.250        1    12.00      24.51

@@ -8,7 +8,7 @@ Signal    22.53 dB (22.82 dB over noise, 34.44 dB over distortion)
 Margin    16.53 dB over the 6.00 dB required
 Feed      900 V at 0.818 A from one shore, of 900 V allowed
           (conductor 425 V, repeaters 426 V, earth potential 50 V)
-First day 947.85 Tb/s, margin 18.20 dB, 884 V at 0.834 A
+First day 947.85 Tb/s, margin 18.20 dB, 885 V at 0.818 A
 
 Repeater  Position km  Span km  Repairs  Gain dB  Margin dB
        1       59.999   59.999        0     9.30      29.07

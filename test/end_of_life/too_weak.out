@@ -8,7 +8,7 @@ Signal    19.96 dB (20.25 dB over noise, 31.74 dB over distortion)
 Margin    -0.04 dB over the 20.00 dB required
 Feed      1000 V at 0.770 A from one shore, of 1000 V allowed
           (conductor 470 V, repeaters 471 V, earth potential 60 V)
-First day 817.08 Tb/s, margin 1.24 dB, 993 V at 0.777 A
+First day 817.08 Tb/s, margin 1.24 dB, 993 V at 0.770 A
 
 Repeater  Position km  Span km  Repairs  Gain dB  Margin dB
        1      120.000  120.000        1    22.20       4.85

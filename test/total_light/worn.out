@@ -8,7 +8,7 @@ Signal    23.30 dB (24.39 dB over noise, 29.81 dB over distortion)
 Margin    17.30 dB over the 6.00 dB required
 Feed      1290 V at 1.169 A from one shore, of 15000 V allowed
           (conductor 620 V, repeaters 620 V, earth potential 50 V)
-First day 991.21 Tb/s, margin 19.17 dB, 1254 V at 1.204 A
+First day 991.21 Tb/s, margin 19.17 dB, 1255 V at 1.169 A
 
 Repeater  Position km  Span km  Repairs  Gain dB  Margin dB
        1       44.999   44.999        0     7.20      30.64
