@@ -43,3 +43,25 @@ grep -q 'no design works: the nearest has 21 repeaters and is 47.12 dB short of 
 set_narrow "$(spaced 3100 6 8914 0.1)"
 add_wide $(spaced 50 100 2950 90)
 grep -q '^Recommended: 114 repeaters$' out
+
+# Prints --avoid for $2 stretches of up to $3 km, drawn with seed $1 from $5 km that start at $4.
+draw() {
+  awk -v seed="$1" -v count="$2" -v widest="$3" -v start="$4" -v extent="$5" '
+    function fraction() { seed = seed * 16807 % 2147483647; return seed / 2147483647 }
+    BEGIN {
+      for (i = 0; i < 3; i++) fraction()
+      for (i = 0; i < count; i++) {
+        first = start + fraction() * (extent - widest)
+        printf "--avoid %.3f-%.3f\n", first, first + (0.5 + fraction() / 2) * widest
+      }
+    }'
+}
+
+# The same goes for any width, at either shore or between them. Single stretches run up to those
+# that hide all other noise from a float.
+set_narrow "$(draw 1 300 0.1 0 9000)"
+for start in 100 3000 5900; do
+  for width in 200 400 600 800 1000 1400; do add_wide --avoid $start-$((start + width)); done
+  for widest in 10 30 90 200; do add_wide $(draw $start 30 $widest $start $((15 * widest))); done
+  add_wide $(draw $start 30 90 $start 3000) --repairs 9
+done
