@@ -115,3 +115,53 @@ test "across an ocean, no layout on a 10 km grid is quieter" {
     layout = add_repeater(layout, loss) else panic("there's room")
   }
 }
+
+// The search with no shortcuts: every clear run to every pin is measured, and of those that tie,
+// the longest is kept.
+fn unpruned_positions(best: Layout, loss: F64) -> List<Meters>? {
+  stretches = merged(best.route.forbidden)
+  pins = possible_pins(best, stretches)
+  var ways: List<(F64, List<Meters>)?> = [(-F64.infinity(), [])]
+  for at in 1..pins.size {
+    var way: (F64, List<Meters>)? = none
+    for previous in 0..at {
+      (before_db, earlier) = ways[previous] else continue
+      run = Run.between(pins[previous], pins[at]) else continue
+      gain_db = decibels.add(before_db, run.gain_db(loss))
+      if way is some((known_db, _)) and known_db <= gain_db { continue }
+
+      ends: List<Meters> = List.filled_by(run.spans, step => run.position(step + 1))
+      if ends[..ends.size - 1].all(end => best.route.allows(end)) {
+        way = (gain_db, earlier + ends)
+      }
+    }
+
+    ways.push(way)
+  }
+
+  (_, ends) = try ways[pins.size - 1]
+  copy ends[..ends.size - 1]
+}
+
+test "the search's shortcuts change no position, even where a float's last bit decides" {
+  var rng = random.new(each(0..8))
+  loss = each(0.155e-3, 1e-3)
+
+  // The wide stretch's loss runs from nothing, past where it hides other spans, to an overflow.
+  wide_db = each(0.0, 20.0, 90.0, 115.0, 130.0, 145.0, 170.0, 7000.0)
+  width = (wide_db / loss).to_int() else panic("that's finite")
+  length = width + 400_000 + 100_000 * rng.below(9)
+  var route = random_route(edit rng, length, 6, 30_000)
+  for first in 0..length - 100 by length / 20 {
+    route.forbidden.push(Stretch { first, last: first + 100 })
+  }
+
+  first = rng.below(length - width)
+  route.forbidden.push(Stretch { first, last: first + width })
+  var layout = Layout.without_repeaters(route)
+  for _ in 0..40 {
+    next = add_repeater(layout, loss) else panic("there's room")
+    expect next.positions == unpruned_positions(layout, loss)
+    layout = next
+  }
+}
