@@ -156,22 +156,47 @@ fn Run.hits(self, obstacle: Obstacle) -> Bool {
 // uses it to pass over runs, and chooses among the rest in decibels.
 data Yardstick { span_meters: F64, loss_db_per_meter: F64 }
 
-fn Yardstick.multiple(self, gain_db: F64) -> F64 {
-  decibels.to_ratio(gain_db - @span_meters * @loss_db_per_meter)
+// A total gain, in decibels and by the yardstick.
+data Gain { db: F64, multiple: F64 }
+
+const no_gain = Gain { db: -F64.infinity(), multiple: 0.0 }
+
+fn Yardstick.measure(self, db: F64) -> Gain {
+  Gain { db, multiple: decibels.to_ratio(db - @span_meters * @loss_db_per_meter) }
+}
+
+// A straight line that touches the curve of a span's multiple at one length, and is below it at
+// every other.
+data Tangent { span_meters: F64 = 0.0, multiple: F64 = 0.0, growth_per_meter: F64 = 0.0 }
+
+// Floats near zero have too few digits to be compared closely, so a tangent is lowered by this.
+const negligible = 1e-300
+
+fn Yardstick.tangent(self, span_meters: F64) -> Tangent {
+  Tangent {
+    span_meters,
+    multiple: max(@measure(span_meters * @loss_db_per_meter).multiple - negligible, 0.0),
+    growth_per_meter: @loss_db_per_meter * decibels.nepers_per_db,
+  }
 }
 
 // Returns no more than the multiple of any `spans` spans that add up to `meters`.
-fn Yardstick.least_multiple(self, spans: Int, meters: Int) -> F64 {
-  extra_meters = F64(meters) / F64(spans) - @span_meters
-  F64(spans) * decibels.to_ratio_or_less(extra_meters * @loss_db_per_meter)
+fn Tangent.least_multiple(self, spans: Int, meters: Int) -> F64 {
+  @multiple * (F64(spans) + (F64(meters) - F64(spans) * @span_meters) * @growth_per_meter)
 }
 
-// A run is only passed over if it loses by this factor, which is more than floats can be off by.
+// Multiples are only told apart by this factor, which is more than floats can be off by.
 const clearly_more = 1.0 + 1e-10
 
-// A way to reach a pin: its total gain, in decibels and by the yardstick, its last run, and the
-// index of the pin where that run starts.
-data Arrival { gain_db: F64, multiple: F64, run: Run, previous: Size }
+// True only if this gain is less than `before` would be after a run of at least `multiple`.
+fn Gain.surely_beats(self, before: Gain, multiple: F64) -> Bool {
+  // After a very long span, no run adds enough for the first test, so the second is in decibels.
+  before.multiple + multiple > @multiple * clearly_more
+    or decibels.add_or_less(before.db, multiple / before.multiple) > @db
+}
+
+// A way to reach a pin: its total gain, its last run, and the index of the pin where that starts.
+data Arrival { gain: Gain, run: Run, previous: Size }
 
 // Returns the quietest way to reach the pin at index `at`, given those for the pins before it.
 fn quietest_arrival(
@@ -184,30 +209,34 @@ fn quietest_arrival(
   proved require are_apart(stretches) and at == arrivals.size < pins.size
   claim if result is some(arrival) { arrival.reaches(at, pins, stretches) }
 
-  // Short runs come first. They're the likeliest to be clear, so they soon set a gain to beat.
-  var best: Arrival? = none, to_beat = F64.infinity(), obstacle: Obstacle? = none
+  // Short runs come first. They're the likeliest to be clear, so they soon set a gain to beat. Its
+  // rivals have spans much like its own, so its tangent is close for them too.
+  var best: Arrival? = none, obstacle: Obstacle? = none
+  var to_beat = yardstick.measure(F64.infinity()), tangent = Tangent {}
   for previous in reverse 0..at {
     spans = pins[at].spans_before - pins[previous].spans_before
     if spans < 1 { continue }
-    multiple_before = if previous == 0 { 0.0 } else { arrivals[previous]?.multiple else continue }
+    before = if previous == 0 { no_gain } else { arrivals[previous]?.gain else continue }
     meters = pins[at].position - pins[previous].position
-    if multiple_before + yardstick.least_multiple(spans, meters) > to_beat { continue }
+    if to_beat.surely_beats(before, tangent.least_multiple(spans, meters)) { continue }
 
     // Runs from nearby pins end in much the same way, so what blocked one often blocks the next.
     run = Run.between(pins[previous], pins[at]) else continue
     if obstacle is some(latest) and run.hits(latest) { continue }
+
+    own_tangent = yardstick.tangent(F64(meters) / F64(spans))
+    if to_beat.surely_beats(before, own_tangent.least_multiple(spans, meters)) { continue }
     if run.last_obstacle(stretches) is some(found) {
       obstacle = found
       continue
     }
 
-    gain_before = arrivals[previous]?.gain_db else decibels.from_ratio(0.0)
-    gain_db = decibels.add(gain_before, run.gain_db(yardstick.loss_db_per_meter))
-    if best is some(known) and known.gain_db < gain_db { continue }
+    gain_db = decibels.add(before.db, run.gain_db(yardstick.loss_db_per_meter))
+    if to_beat.db < gain_db { continue }
 
-    multiple = yardstick.multiple(gain_db)
-    best = Arrival { gain_db, multiple, run, previous }
-    to_beat = multiple * clearly_more
+    to_beat = yardstick.measure(gain_db)
+    tangent = own_tangent
+    best = Arrival { gain: to_beat, run, previous }
   }
 
   best
