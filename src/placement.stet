@@ -130,12 +130,22 @@ fn Run.gain_db(self, loss_db_per_meter: F64) -> F64 {
 // A stretch that one of a run's repeaters is in, and how many spans come after that repeater.
 data Obstacle { stretch: Stretch, spans_after: Meters }
 
-// Returns the obstacle that's nearest to the run's end, or none if the run is clear.
-fn Run.last_obstacle(self, stretches: [Stretch]) -> Obstacle? {
+// Returns an obstacle, or none if the run is clear. Wide stretches may lie close together and far
+// from the run's end, so it looks first just before the `latest` obstacle of a similar run.
+fn Run.obstacle(self, stretches: [Stretch], latest: Obstacle?) -> Obstacle? {
   proved require are_apart(stretches)
   claim (result is none) == @is_clear_of(stretches)
 
-  for step in reverse 1..@spans {
+  split = max(@spans - (latest?.spans_after else 0), 1)
+  @last_obstacle(stretches, 1, split) else @last_obstacle(stretches, split, @spans)
+}
+
+// Returns the last obstacle among the run's repeaters from step `first` to just before `end`.
+fn Run.last_obstacle(self, stretches: [Stretch], first: Meters, end: Meters) -> Obstacle? {
+  proved require are_apart(stretches) and end <= @spans
+  claim (result is none) == every step in first..end { is_clear(stretches, @span_end(step)) }
+
+  for step in reverse first..end {
     position = @position(step)
     next = stretches.partition_point(stretch => stretch.last < position)
     if stretches.get(next) is some(stretch) and stretch.first <= position {
@@ -146,9 +156,10 @@ fn Run.last_obstacle(self, stretches: [Stretch]) -> Obstacle? {
   none
 }
 
-fn Run.hits(self, obstacle: Obstacle) -> Bool {
-  step = @spans - obstacle.spans_after
-  1 <= step < @spans and obstacle.stretch.first <= @position(step) <= obstacle.stretch.last
+// True only if one of the run's repeaters is in the stretch. It tries just the likeliest.
+fn Run.hits(self, stretch: Stretch) -> Bool {
+  step = (stretch.last - @start) / @short_length
+  1 <= step < @spans and stretch.first <= @position(step) <= stretch.last
 }
 
 // Measures gain as a multiple of the gain of one span, were all the spans equal. Then a run's gain
@@ -222,11 +233,11 @@ fn quietest_arrival(
 
     // Runs from nearby pins end in much the same way, so what blocked one often blocks the next.
     run = Run.between(pins[previous], pins[at]) else continue
-    if obstacle is some(latest) and run.hits(latest) { continue }
+    if obstacle is some(latest) and run.hits(latest.stretch) { continue }
 
     own_tangent = yardstick.tangent(F64(meters) / F64(spans))
     if to_beat.surely_beats(before, own_tangent.least_multiple(spans, meters)) { continue }
-    if run.last_obstacle(stretches) is some(found) {
+    if run.obstacle(stretches, obstacle) is some(found) {
       obstacle = found
       continue
     }
