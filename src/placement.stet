@@ -8,6 +8,7 @@
 // - Some best layout with one more repeater has exactly one in each span of the best layout before
 //   it, ends included. That tells which repeater could be at each pin.
 // - Each added repeater saves no more gain than the one before it did.
+import ./chart { Chart, are_apart }
 import ./decibels
 import ./route { Layout, Meters, Stretch, is_clear, max_length }
 
@@ -132,23 +133,20 @@ data Obstacle { stretch: Stretch, spans_after: Meters }
 
 // Returns an obstacle, or none if the run is clear. Wide stretches may lie close together and far
 // from the run's end, so it looks first just before the `latest` obstacle of a similar run.
-fn Run.obstacle(self, stretches: [Stretch], latest: Obstacle?) -> Obstacle? {
-  proved require are_apart(stretches)
-  claim (result is none) == @is_clear_of(stretches)
+fn Run.obstacle(self, chart: Chart, latest: Obstacle?) -> Obstacle? {
+  claim (result is none) == @is_clear_of(chart.stretches)
 
   split = max(@spans - (latest?.spans_after else 0), 1)
-  @last_obstacle(stretches, 1, split) else @last_obstacle(stretches, split, @spans)
+  @last_obstacle(chart, 1, split) else @last_obstacle(chart, split, @spans)
 }
 
 // Returns the last obstacle among the run's repeaters from step `first` to just before `end`.
-fn Run.last_obstacle(self, stretches: [Stretch], first: Meters, end: Meters) -> Obstacle? {
-  proved require are_apart(stretches) and end <= @spans
-  claim (result is none) == every step in first..end { is_clear(stretches, @span_end(step)) }
+fn Run.last_obstacle(self, chart: Chart, first: Meters, end: Meters) -> Obstacle? {
+  proved require end <= @spans
+  claim (result is none) == every step in first..end { is_clear(chart.stretches, @span_end(step)) }
 
   for step in reverse first..end {
-    position = @position(step)
-    next = stretches.partition_point(stretch => stretch.last < position)
-    if stretches.get(next) is some(stretch) and stretch.first <= position {
+    if chart.stretch_at(@position(step)) is some(stretch) {
       return Obstacle { stretch, spans_after: @spans - step }
     }
   }
@@ -214,11 +212,11 @@ fn quietest_arrival(
   at: Size,
   pins: [Pin],
   arrivals: [Arrival?],
-  stretches: [Stretch],
+  chart: Chart,
   yardstick: Yardstick,
 ) -> Arrival? {
-  proved require are_apart(stretches) and at == arrivals.size < pins.size
-  claim if result is some(arrival) { arrival.reaches(at, pins, stretches) }
+  proved require at == arrivals.size < pins.size
+  claim if result is some(arrival) { arrival.reaches(at, pins, chart.stretches) }
 
   // Short runs come first. They're the likeliest to be clear, so they soon set a gain to beat. Its
   // rivals have spans much like its own, so its tangent is close for them too.
@@ -237,7 +235,7 @@ fn quietest_arrival(
 
     own_tangent = yardstick.tangent(F64(meters) / F64(spans))
     if to_beat.surely_beats(before, own_tangent.least_multiple(spans, meters)) { continue }
-    if run.obstacle(stretches, obstacle) is some(found) {
+    if run.obstacle(chart, obstacle) is some(found) {
       obstacle = found
       continue
     }
@@ -268,13 +266,14 @@ fn quietest_path(pins: [Pin], stretches: [Stretch], loss_db_per_meter: F64) -> L
   shore = pins[pins.size - 1]
   span_meters = F64(shore.position) / F64(shore.spans_before)
   yardstick = Yardstick { span_meters, loss_db_per_meter }
+  chart = Chart.of(stretches, shore.position)
   var arrivals = List<Arrival?>()
   for next in 0..pins.size {
     invariant arrivals.size == next and every at, known in arrivals {
       if known is some(arrival) { arrival.reaches(at, pins, stretches) }
     }
 
-    arrivals.push(quietest_arrival(next, pins, arrivals, stretches, yardstick))
+    arrivals.push(quietest_arrival(next, pins, arrivals, chart, yardstick))
   }
 
   var path = List<Run>(), at = pins.size - 1
@@ -327,13 +326,6 @@ fn repeater_positions(path: [Run], stretches: [Stretch]) -> List<Meters> {
 }
 
 // The rest are the terms that the claims above use.
-
-// True if the stretches are in order, with a free meter between any two.
-spec fn are_apart(stretches: [Stretch]) -> Bool {
-  every j in 0..stretches.size {
-    every i in 0..j { stretches[i].last + 1 < stretches[j].first }
-  }
-}
 
 spec fn Run.end(self) -> Int { @start + @spans * @short_length + @long_spans }
 
