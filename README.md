@@ -45,7 +45,7 @@ It prints this, with more rows:
 
 A transpacific route with 300 stretches takes about a second, and one with 1,000 takes 5 to 7. The
 time grows with the square of their number, so 3,000 take 40 seconds. The longest route on the worst
-fiber (50,000 km at 1 dB/km) takes 15 seconds and 600 MB, or with the most wear, 20 and 700.
+fiber (50,000 km at 1 dB/km) takes 15 seconds and 600 MB, or with the most wear, 20 and 850.
 
 ## Designing for end of life
 | Option | Range | Default | Meaning |

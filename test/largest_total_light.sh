@@ -7,12 +7,12 @@ set -eu
   --aging 0.1 --repairs 200 --repair-loss 10 --repair-cable 100 --total-light 23 > out
 
 grep -q '^Light     1.662719 mW (2.21 dBm) per channel, as specified$' out
-grep -q '^Tried up to 12,66[0-9] repeaters: another repeater would add more noise' out
+grep -q '^Tried up to 14,11[0-9] repeaters: another repeater would add more noise' out
 
 # Every count that's listed has that light.
 awk '
   /^Tried/ { in_table = 0 }
   in_table { rows++; if ($2 != "2.21") others++ }
   /^Repeaters / { in_table = 1 }
-  END { exit !(rows > 12660 && others == 0) }
+  END { exit !(rows > 14110 && others == 0) }
 ' out
