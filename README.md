@@ -43,9 +43,11 @@ It prints this, with more rows:
 - It exits with 1 and says why if it finds no design that works, with 2 for a wrong option, and with
   3 if its output was lost.
 
-A transpacific route with 300 stretches takes about a second, and one with 1,000 takes 5 to 7. The
-time grows with the square of their number, so 3,000 take 40 seconds. The longest route on the worst
-fiber (50,000 km at 1 dB/km) takes 15 seconds and 600 MB, or with the most wear, 20 and 850.
+A transpacific route with 300 stretches takes under a second, and one with 1,000 takes 3 to 7. The
+time grows with the square of their number, so 3,000 take 20 to 50 seconds. That's so with wide
+stretches among them too, wherever they lie. The longer times are for dozens of stretches of 3 to
+15 km with little room between them. The longest route on the worst fiber (50,000 km at 1 dB/km)
+takes 15 seconds and 600 MB, or with the most wear, 20 and 850.
 
 ## Designing for end of life
 | Option | Range | Default | Meaning |
@@ -176,7 +178,7 @@ alone costs about 0.5 dB at a signal of 6 dB, and 0.15 dB at 12. Add an allowanc
 **Only tested:**
 - That the positions are the quietest on aged fiber without repairs, and that there's really no room
   when the search finds none. They're compared with a search of every meter on short routes, and of
-  a 10 km grid across an ocean.
+  a 10 km grid across an ocean, and with the same search without its shortcuts.
 - That the light which the model calls clearest is so, that weaker light is worse, and that without
   repairs, no count does better once a repeater has raised the noise.
 - That the margin is never below the one for end of life, with less aging, fewer repairs, any even
@@ -195,4 +197,4 @@ alone costs about 0.5 dB at a signal of 6 dB, and 0.15 dB at 12. Add an allowanc
 - That the loss, noise figure, distortion, symbol rate, coding gap, `--max-light` and prices reach
   the model as they were entered.
 - Wording and printing the figures, the choice of rows and remarks in the tradeoff, and exit codes.
-- That a thousand stretches take seconds.
+- That a thousand stretches take seconds, and that wide ones among them don't make that minutes.
