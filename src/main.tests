@@ -73,6 +73,15 @@ test "a design that only just fails isn't said to be short by nothing" with scen
   })
 }
 
+test "a light just under a milliwatt is 0.00 dBm, without a sign" with scenarios {
+  with_tool(() => {
+    output = plan("--length 310 --max-voltage 15 --total-light 20.79").stdout
+    expect output.contains("\nLight     0.999583 mW (0.00 dBm) per channel")
+    rows = tradeoff_rows(output)
+    expect rows.size > 0 and rows.all(row => row.words().get(1) == "0.00")
+  })
+}
+
 // Returns the lines of the table of cost against capacity, without its heading.
 fn tradeoff_rows(output: Str) -> List<Str> {
   lines = output.lines()
