@@ -8,7 +8,8 @@ fn line_of(text: Str, label: Str) -> Str {
 
 // Reads the word at `index` in a line as a number.
 fn number_in(line: Str, index: Int) -> F64 {
-  line.words().get(index)?.trim_chars("$").to_float() else panic("no number {index} in {line}")
+  line.words().get(index)?.trim_chars(ascii_set("$(")).to_float()
+    else panic("no number {index} in {line}")
 }
 
 // True if that number is `value`, rounded to two places.
@@ -156,6 +157,40 @@ test "a margin reads as negative just when it is, however near it is to nothing"
   for problem in [shown.problem, Report.of(study, none, false).problem] {
     shortfall = (problem else "").cut_text(" is ").1
     expect (shortfall is some(words) and number_in(words, 0) > 0.0) == is_weak
+  }
+}
+
+test "a figure has a minus sign only if it reads as less than zero" (seed: u32) {
+  var rng = random.new(seed)
+  var cable = random_equipment(edit rng)
+  cable.wear = random_wear(edit rng, 3)
+  cable.optics.max_light = 2_000_000
+  light = random_light(edit rng, cable)
+  cable.specified_light = light
+  quality = Study.of(cable).designs[0].quality
+
+  // Each figure that can fall below zero is brought to within a hundredth of it, on either side.
+  hair_db = (rng.float() - 0.5) * 0.02
+  hair = F64(10).pow(hair_db / 10.0)
+  (label, index) = each(("Light", 3), ("Signal", 1), ("Signal", 3), ("Signal", 7))
+  if label == "Light" {
+    cable.specified_light = (1e6 * hair).round().to_int_clamped(1, 2_000_000)
+  } else if index == 7 {
+    cable.optics.distortion_per_square_watt = (1e9 / F64(light)).pow(2.0) / hair
+  } else {
+    cable.optics.noise_figure_db += quality.over_noise_db - hair_db
+    cable.optics.distortion_per_square_watt = 0.0
+  }
+
+  // A planner may also type a zero as -0.
+  if rng.below(4) == 0 { cable.optics.required_snr_db = -0.0 }
+  if rng.below(4) == 0 { cable.wear.aging_db_per_km = -0.0 }
+
+  report = Report.of(Study.of(cable), 0, true)
+  expect number_in(line_of(report.text, label), index).is_near(hair_db, 0.00501)
+  for word in "{report.text} {report.problem else ""}".words() {
+    figure = word.trim_chars(ascii_set("($,)"))
+    if figure.to_float() is some(value) { expect figure.starts_with("-") == (value < 0.0) }
   }
 }
 
