@@ -40,6 +40,7 @@ None.
 - A margin is over the required SNR, with nothing added for what the model leaves out.
 - If an option other than `--avoid` is given twice, the last value is used.
 - A margin of exactly 0 dB is enough. One that's below it is shown as at least 0.01 dB short.
+- Any other figure that rounds to zero is shown without a sign.
 - Light is in whole nanowatts and current in whole milliamps, and the feed's needs are rounded up.
   So a light that would leave under 2 mV, and a microwatt for each repeater, may count as over the
   limit.

@@ -259,9 +259,14 @@ type Millionths = Decimal(6)
 
 fn repeaters(count: Int) -> Text { count.with_noun("repeater", "repeaters") }
 fn km(meters: Int) -> Text { "{Thousandths.units(meters)}" }
-fn db(value: F64) -> Text { value.to_fixed(2) }
 fn millions(dollars: Int) -> Text { (F64(dollars) / 1e6).to_fixed(2) }
 fn terabits(megabits: Int) -> Text { (F64(megabits) / 1e6).to_fixed(2) }
+
+// A figure that rounds to zero has no sign.
+fn db(value: F64) -> Text {
+  figure = value.to_fixed(2)
+  if figure == "-0.00" { "0.00" } else { figure }
+}
 
 // A negative margin is shown as at least a hundredth short, since 0.00 dB would be enough.
 fn shortage(margin_db: F64) -> Text { db(max(-margin_db, 0.01)) }

@@ -164,6 +164,11 @@ test "a figure has a minus sign only if it reads as less than zero" (seed: u32) 
   var rng = random.new(seed)
   var cable = random_equipment(edit rng)
   cable.wear = random_wear(edit rng, 3)
+
+  // A planner may type a zero as -0.
+  if rng.below(4) == 0 { cable.optics.required_snr_db = -0.0 }
+  if rng.below(4) == 0 { cable.wear.aging_db_per_km = -0.0 }
+
   cable.optics.max_light = 2_000_000
   light = random_light(edit rng, cable)
   cable.specified_light = light
@@ -181,10 +186,6 @@ test "a figure has a minus sign only if it reads as less than zero" (seed: u32) 
     cable.optics.noise_figure_db += quality.over_noise_db - hair_db
     cable.optics.distortion_per_square_watt = 0.0
   }
-
-  // A planner may also type a zero as -0.
-  if rng.below(4) == 0 { cable.optics.required_snr_db = -0.0 }
-  if rng.below(4) == 0 { cable.wear.aging_db_per_km = -0.0 }
 
   report = Report.of(Study.of(cable), 0, true)
   expect number_in(line_of(report.text, label), index).is_near(hair_db, 0.00501)
