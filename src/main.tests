@@ -326,6 +326,19 @@ test "whole reports for the end of a cable's life" with scenarios {
       "--length 200 --max-voltage 0.3",
       "--aging 0 --repairs 0 --repair-loss 5 --repair-cable 40",
     ),
+    ("one_gap", "--length 400 --max-voltage 15 --avoid 0-199 --avoid 201-400", "--repairs 8"),
+    (
+      "uneven_shares",
+      "--length 600 --max-voltage 15 --total-light 14 --avoid 180-210 --avoid 330-420",
+      "--repairs 12 --repeaters 8",
+    ),
+    ("nearly_even", "--length 600 --max-voltage 15", "--repairs 7 --repeaters 6"),
+    (
+      "lookahead",
+      "--length 600 --max-voltage 15 --total-light 12 --avoid 370-400 --required-snr 21.3",
+      "--repairs 7",
+    ),
+    ("low_voltage", "--length 2000 --max-voltage 4", "--repairs 40"),
   )
   with_tool(() => {
     expect plan("{route} {wear}")
@@ -365,6 +378,7 @@ test "whole reports for a supplier's amplifier" with scenarios {
     ("too_bright", "--length 150 --total-light 23 --distortion 900 --all"),
     ("half_nanowatt", "--length 100 --total-light 0 --channels 128 --repeaters 0"),
     ("at_max_light", "--length 200 --total-light 20 --channels 100 --max-light 1 --repeaters 2"),
+    ("one_milliwatt", "--length 310 --total-light 20.79"),
   )
   with_tool(() => {
     stdout = expected_report(total_light_reports, name)

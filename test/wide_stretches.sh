@@ -7,7 +7,9 @@ ulimit -t 60  # Seconds of processor time for each run, which other load doesn't
 # Prints --avoid for a stretch of $4 km every $2 km, from $1 to $3.
 spaced() {
   awk -v first="$1" -v pitch="$2" -v last="$3" -v width="$4" '
-    BEGIN { for (at = first; at <= last; at += pitch) printf "--avoid %.3f-%.3f\n", at, at + width }'
+    BEGIN {
+      for (at = first; at <= last; at += pitch) printf "--avoid %.3f-%.3f\n", at, at + width
+    }'
 }
 
 # Plans a transpacific route into `out`, and prints the processor time that it took in milliseconds.
@@ -25,7 +27,7 @@ set_narrow() {
   grep -q '^Recommended: ' out
 }
 
-# Fails if these stretches triple the time. They should add little, but a busy machine's speed varies.
+# Fails if these stretches triple the time. They add little, but a busy machine's speed varies.
 add_wide() {
   taken=$(milliseconds $narrow "$@")
   if [ "$taken" -gt $((3 * alone)) ]; then
@@ -36,9 +38,11 @@ add_wide() {
   grep -q -e '^Recommended: ' -e 'no design works' out
 }
 
-set_narrow "$(spaced 5 9 8996 0.1)"
-add_wide --avoid 100-700
-grep -q 'no design works: the nearest has 21 repeaters and is 47.12 dB short of the required signal' out
+for pitch in 30 9; do
+  set_narrow "$(spaced 5 $pitch 8996 0.1)"
+  add_wide --avoid 100-700
+  grep -q 'no design works: the nearest has 21 repeaters and is 47.12 dB short of the required' out
+done
 
 set_narrow "$(spaced 3100 6 8914 0.1)"
 add_wide $(spaced 50 100 2950 90)
