@@ -83,10 +83,10 @@ another. Where spans differ by more than a meter, it also holds with a repair ev
 `--repairs`, wherever the first falls. **Repairs that bunch up in one span can leave less margin.**
 
 **With repairs, the promise that nothing carries more covers only the counts that were tried, placed
-in that way.** The last count tried is the first that's at least as quiet, at end of life, as each of
-the next ten that have room, powered or not. Lack of room or power ends the counts sooner. A count
-beyond those ten, or positions chosen around the repairs, might carry more, or work where the command
-says that no design does.
+in that way.** The last count tried is the first that's at least as quiet, at end of life, as each
+of the next ten that have room, powered or not. Lack of room or power ends the counts sooner. A
+count beyond those ten, or positions chosen around the repairs, might carry more, or work where the
+command says that no design does.
 
 ## Planning around a supplier's amplifier
 Suppliers sell amplifiers with a set output. Give `--total-light DBM`, from 0 to 30, as on the data
