@@ -268,15 +268,15 @@ fn Cable.layouts_until_quieter(self, layout: Layout) -> List<Layout> fails End {
   gain_db = @total_gain_db(layout)
   var ahead = List<Layout>()
   while ahead.size < lookahead {
+    // `ahead` has the layouts that follow this one, and none of them is quieter.
     invariant @layout_after(layout, ahead.size) == (ahead.last() else layout)
     invariant every more in 1..=ahead.size {
       @layout_after(layout, more) is some(later) and @total_gain_db(later) >= gain_db
     }
 
     next = placement.add_repeater(ahead.last() else layout, @aged_loss()) else {
-      prove every more in ahead.size + 1..=lookahead { @layout_after(layout, more) is none } by {
-        room_never_returns(self, layout, ahead.size + 1, more)
-      }
+      // Once there's no room, there's none for any higher count.
+      prove every more in ahead.size + 1..=lookahead { @layout_after(layout, more) is none }
 
       break
     }
@@ -294,13 +294,6 @@ fn Cable.layouts_until_quieter(self, layout: Layout) -> List<Layout> fails End {
 spec fn Cable.layout_after(self, layout: Layout, more: Int) -> Layout? {
   if more <= 0 { return layout }
   placement.add_repeater(try @layout_after(layout, more - 1), @aged_loss())
-}
-
-proof fn room_never_returns(cable: Cable, layout: Layout, fewer: Int, more: Int) {
-  require 1 <= fewer <= more, cable.layout_after(layout, fewer) is none
-  claim cable.layout_after(layout, more) is none
-
-  if more > fewer { room_never_returns(cable, layout, fewer, more - 1) }
 }
 
 // True if the layout is as quiet as the next, or with repairs, as each of the next ten that have

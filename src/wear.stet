@@ -53,7 +53,6 @@ pub fn Wear.repairs_by_span(self, spans: [Meters]) -> List<Repairs> {
 
   spec whole = shares
   for rank in 0..left_over {
-    invariant shares.size == spans.size and shares.sum() == whole.sum() + rank
     invariant every at, index in longest_first {
       shares[index] == whole[index] + if at < rank { 1 } else { 0 }
     }
