@@ -139,6 +139,14 @@ test "--repeaters never shows a design that one shore can't feed" with scenarios
   })
 }
 
+test "with repairs, --repeaters refuses a count beyond the lookahead" with scenarios {
+  with_tool(() => {
+    reason = "Tried up to 27 repeaters: another repeater would add more noise than it saves."
+    expect plan("--length 550 --max-voltage 15 --repairs 29 --avoid 20-40 --repeaters 38")
+      == refusal(1, "no such design. {reason}")
+  })
+}
+
 test "a mistake in an option is named, and nothing is planned" with scenarios {
   (option, value) = each(
     ("--length", "0"),
@@ -295,6 +303,63 @@ test "the first day has the current that the repaired cable needs" with scenario
     output = plan("--length 2000 --max-voltage 4 --repairs 40").stdout
     expect output.contains("\nFeed      4000 V at 0.792 A from one shore")
     expect output.contains("\nFirst day 718.64 Tb/s, margin 12.99 dB, 3684 V at 0.792 A\n")
+  })
+}
+
+// A command line whose whole output is in test/reports/NAME.out. If it has a problem, it also says
+// that and exits with 1.
+data WholeReport { name: Text, arguments: Text, problem: Text? = none }
+
+const report_files = embed "../test/reports/"
+
+const whole_reports: List<WholeReport> = [
+  WholeReport {
+    name: "no_room",
+    arguments: "--length 250 --max-voltage 15 --avoid 170.001-250 --avoid 30-89.999 --avoid 0-40"
+      + " --avoid 90.001-120 --avoid 120.001-169.999 --all",
+  },
+  WholeReport {
+    name: "every_option",
+    arguments: "--length 420.5 --loss 0.17 --noise-figure 5 --efficiency 2.25 --distortion 0"
+      + " --max-voltage 3 --fiber-pairs 8 --channels 64 --symbol-rate 70 --max-light 0.5"
+      + " --required-snr 9 --coding-gap 2 --resistance 1.6 --max-current 0.4 --overhead 8"
+      + " --earth-potential 0.25 --cable-cost 31000 --repeater-cost 250000 --repeaters 5",
+  },
+  WholeReport {
+    name: "repeated_options",
+    arguments: "--length 200 --max-voltage 15 --total-light 24 --total-light 17 --repeaters 5"
+      + " --repeaters 2 --aging 0.01 --repair-loss 8",
+  },
+  WholeReport {
+    name: "carries_nothing",
+    arguments: "--length 2000 --noise-figure 30 --max-voltage 15 --fiber-pairs 1 --channels 1"
+      + " --symbol-rate 1 --required-snr 0 --coding-gap 50",
+  },
+  WholeReport {
+    name: "barely_too_weak",
+    arguments: "--length 300 --max-voltage 0.5 --avoid 120-170.5 --required-snr 27.372"
+      + " --repeaters 4",
+    problem: "this design is 0.01 dB short of the required signal",
+  },
+  WholeReport {
+    name: "many_repairs_between_stretches",
+    arguments: "--length 650 --max-voltage 15 --repairs 35 --avoid 20-70 --avoid 240-320",
+  },
+  WholeReport {
+    name: "unpowered_count",
+    arguments: "--length 700 --max-voltage 1.2 --total-light 17 --repeaters 9 --all",
+    problem: "no such design. Tried up to 7 repeaters: one shore can't power another repeater.",
+  },
+]
+
+test "whole reports" with scenarios {
+  report = each(whole_reports)
+  stdout = expected_report(report_files, report.name)
+  with_tool(() => {
+    expect plan(report.arguments) == match report.problem {
+      some(problem) => CommandResult { ..refusal(1, problem), stdout }
+      none => CommandResult { exit_code: 0, stdout }
+    }
   })
 }
 
