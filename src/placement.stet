@@ -12,13 +12,6 @@ import ./chart { Chart, are_apart }
 import ./decibels
 import ./route { Layout, Meters, Stretch, is_clear, max_length }
 
-// Returns the sum of the gains of all the amplifiers, including the one on the receiving shore.
-pub fn total_gain_db(layout: Layout, loss_db_per_meter: F64) -> F64 {
-  var total = decibels.from_ratio(0.0)
-  for span in layout.spans() { total = decibels.add(total, F64(span) * loss_db_per_meter) }
-  total
-}
-
 // Given the best layout for some count, returns the best one with one more repeater, or none if
 // the route has no room for it.
 pub fn add_repeater(best: Layout, loss_db_per_meter: F64) -> Layout? {

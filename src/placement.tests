@@ -75,6 +75,11 @@ fn model_gains(route: Route, loss: F64, grid: Int, most: Int) -> List<F64> {
   least
 }
 
+// Returns a layout's total gain, as a ratio.
+fn model_gain(layout: Layout, loss: F64) -> F64 {
+  layout.spans().sum(span => F64(10).pow(F64(span) * loss / 10.0))
+}
+
 fn random_route(edit rng: random.Rng, length: Meters, stretches: Int, widest: Int) -> Route {
   var forbidden = List<Stretch>()
   for _ in 0..stretches {
@@ -95,7 +100,7 @@ fn check_short_route(edit rng: random.Rng) {
   var layout: Layout? = Layout.without_repeaters(route)
   for least in model_gains(route, loss, 1, length) {
     found = layout else panic("the model found room in {route}")
-    expect total_gain_db(found, loss).is_near(10.0 * least.log10(), 1e-9)
+    expect (10.0 * model_gain(found, loss).log10()).is_near(10.0 * least.log10(), 1e-9)
     layout = add_repeater(found, loss)
   }
 
@@ -118,7 +123,7 @@ test "across an ocean, no layout on a 10 km grid is quieter" {
   loss = 0.16e-3
   var layout = Layout.without_repeaters(route)
   for least in model_gains(route, loss, 10_000, 160) {
-    expect total_gain_db(layout, loss) <= 10.0 * least.log10() + 1e-9
+    expect 10.0 * model_gain(layout, loss).log10() <= 10.0 * least.log10() + 1e-9
     layout = add_repeater(layout, loss) else panic("there's room")
   }
 }

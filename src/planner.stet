@@ -45,6 +45,9 @@ pub fn Cable.circuit(self, repeaters: Size) -> Circuit {
   Circuit { supply: @supply, repeater, repeaters, length: @route.length, repair_meters }
 }
 
+// Returns the same cable before it has aged or been repaired.
+fn Cable.when_new(self) -> Cable { Cable { ..self, wear: Wear {} } }
+
 fn Cable.aged_loss(self) -> F64 { @wear.aged_loss(@optics.loss_db_per_meter) }
 
 // Returns the gain that each span needs at end of life, for its aged loss and its repairs.
@@ -55,11 +58,20 @@ pub fn Cable.gains_db(self, layout: Layout) -> List<F64> {
   List.filled_by(spans.size, at => F64(spans[at]) * loss + F64(repairs[at]) * @wear.db_per_repair)
 }
 
-// Returns the sum of those gains, which the noise is in proportion to.
+// Returns the sum of those gains after each span. The noise there is in proportion to it.
+fn Cable.running_gains_db(self, layout: Layout) -> List<F64> {
+  var gains_db = @gains_db(layout), total_db = decibels.from_ratio(0.0)
+  for edit gain_db in gains_db {
+    total_db = decibels.add(total_db, gain_db)
+    gain_db = total_db
+  }
+
+  gains_db
+}
+
+// Returns that sum at the receiving shore.
 pub fn Cable.total_gain_db(self, layout: Layout) -> F64 {
-  var total = decibels.from_ratio(0.0)
-  for gain_db in @gains_db(layout) { total = decibels.add(total, gain_db) }
-  total
+  @running_gains_db(layout).last() else panic("a layout has a span")
 }
 
 // What keeps a design's light from being stronger.
@@ -203,13 +215,11 @@ fn Cable.design(self, layout: Layout) -> Design? {
 
 // Returns the signal's quality after each span. The last is at the receiving shore.
 pub fn Cable.qualities(self, design: Design) -> List<Quality> {
-  var qualities = List<Quality>(), total_gain_db = decibels.from_ratio(0.0)
-  for index, gain_db in @gains_db(design.layout) {
-    total_gain_db = decibels.add(total_gain_db, gain_db)
-    qualities.push(@optics.quality(Chain { spans: index + 1, total_gain_db }, design.light))
-  }
-
-  qualities
+  totals_db = @running_gains_db(design.layout)
+  List.filled_by(
+    totals_db.size,
+    at => @optics.quality(Chain { spans: at + 1, total_gain_db: totals_db[at] }, design.light),
+  )
 }
 
 // How a design's positions, light and current do on new, unrepaired cable.
@@ -226,15 +236,14 @@ pub fn Cable.first_day(self, design: Design) -> FirstDay {
       .is_powered(design.light, @supply.max_millivolts, result.feed.milliamps)
   }
 
+  new = @when_new()
   repeaters = design.layout.repeaters()
-  total_gain_db = placement.total_gain_db(design.layout, @optics.loss_db_per_meter)
-  quality = @optics.quality(Chain { spans: repeaters + 1, total_gain_db }, design.light)
+  chain = Chain { spans: repeaters + 1, total_gain_db: new.total_gain_db(design.layout) }
+  quality = new.optics.quality(chain, design.light)
   FirstDay {
     quality,
-    feed: Circuit { ..@circuit(repeaters), repair_meters: 0 }.feed_at(
-      design.light, design.feed.milliamps,
-    ),
-    megabits_per_second: @optics.megabits_per_second(quality),
+    feed: new.circuit(repeaters).feed_at(design.light, design.feed.milliamps),
+    megabits_per_second: new.optics.megabits_per_second(quality),
   }
 }
 
