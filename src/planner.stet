@@ -412,25 +412,8 @@ pub spec fn Study.is_best(self, count: Int) -> Bool {
   }
 }
 
-// Returns the design with the most capacity among those whose signal is strong enough. In a tie, it
-// has the fewest repeaters.
-pub fn Study.recommended(self) -> read Design? {
-  claim (result is none) == every count in 0..@designs.size { not @works(count) }
-  claim if result is some(chosen) { @cable.supports(chosen) and chosen.quality.margin_db >= 0.0 }
-  claim if result is some(chosen) { @has(chosen) and @is_best(chosen.layout.positions.size) }
-
-  var best: Size? = none
-  for count, design in @designs {
-    if not design.has_margin() { continue }
-    if best is some(leader) and not design.carries_more_than(@designs[leader]) { continue }
-    best = count
-  }
-
-  @designs[try best]
-}
-
 // Returns the repeater counts that are worth paying for: each has a strong enough signal, and more
-// capacity than every such design with fewer repeaters. The last is the recommended one.
+// capacity than every such design with fewer repeaters.
 pub fn Study.worthwhile_counts(self) -> List<Size> {
   claim every count in result { @beats_fewer(count) }
   claim every count in 0..@designs.size {
@@ -456,4 +439,14 @@ pub fn Study.worthwhile_counts(self) -> List<Size> {
   }
 
   counts
+}
+
+// Returns the design with the most capacity among those whose signal is strong enough. In a tie, it
+// has the fewest repeaters.
+pub fn Study.recommended(self) -> read Design? {
+  claim (result is none) == every count in 0..@designs.size { not @works(count) }
+  claim if result is some(chosen) { @cable.supports(chosen) and chosen.quality.margin_db >= 0.0 }
+  claim if result is some(chosen) { @has(chosen) and @is_best(chosen.layout.positions.size) }
+
+  @designs[try @worthwhile_counts().last()]
 }
