@@ -2,8 +2,8 @@
 // end of its life.
 import ./decibels
 import ./feed { Circuit, Efficiency, Feed, Nanowatts, Overhead, Repeater, Supply }
+import ./lookahead { Lookahead, is_quiet_enough_to_end, layout_after }
 import ./optics { Chain, Optics, Quality }
-import ./placement
 import ./route { Layout, Route, max_length }
 import ./wear { Repairs, Wear }
 
@@ -48,7 +48,7 @@ pub fn Cable.circuit(self, repeaters: Size) -> Circuit {
 // Returns the same cable before it has aged or been repaired.
 fn Cable.when_new(self) -> Cable { Cable { ..self, wear: Wear {} } }
 
-fn Cable.aged_loss(self) -> F64 { @wear.aged_loss(@optics.loss_db_per_meter) }
+pub fn Cable.aged_loss(self) -> F64 { @wear.aged_loss(@optics.loss_db_per_meter) }
 
 // Returns the gain that each span needs at end of life, for its aged loss and its repairs.
 pub fn Cable.gains_db(self, layout: Layout) -> List<F64> {
@@ -253,67 +253,11 @@ table light_limit(is_short_of_power: Bool, is_at_maximum: Bool) -> LightLimit {
   false | false => :distortion
 }
 
-// Why no higher count is worth trying. Once an added repeater raises the noise, so does every later
-// one (see placement.stet), while distortion only grows and each repeater's power only shrinks.
-// With repairs, a later repeater may lower the noise again, so the study looks further ahead.
-pub type End = no_room | no_power | more_noise
-
-const lookahead_with_repairs = 10
-
-// Returns the layouts that follow this one, as far as the first that's quieter at end of life. It
-// fails with the reason to end the study if there's none within its lookahead.
-fn Cable.layouts_until_quieter(self, layout: Layout) -> List<Layout> fails End {
-  claim if succeeds {
-    result.size >= 1 and every at, later in result {
-      later.route == layout.route and later.positions.size == layout.positions.size + at + 1
-    }
-  }
-
-  claim never fails End.no_power
-  claim (fails End.no_room) == (@layout_after(layout, 1) is none)
-  claim fails == @is_quiet_enough_to_end(layout)
-
-  lookahead = if @wear.repairs > 0 { lookahead_with_repairs } else { 1 }
-  gain_db = @total_gain_db(layout)
-  var ahead = List<Layout>()
-  while ahead.size < lookahead {
-    // `ahead` has the layouts that follow this one, and none of them is quieter.
-    invariant @layout_after(layout, ahead.size) == (ahead.last() else layout)
-    invariant every more in 1..=ahead.size {
-      @layout_after(layout, more) is some(later) and @total_gain_db(later) >= gain_db
-    }
-
-    next = placement.add_repeater(ahead.last() else layout, @aged_loss()) else {
-      // Once there's no room, there's none for any higher count.
-      prove every more in ahead.size + 1..=lookahead { @layout_after(layout, more) is none }
-
-      break
-    }
-
-    prove @layout_after(layout, ahead.size + 1) == next
-    is_no_quieter = @total_gain_db(next) >= gain_db
-    ahead.push(next)
-    if not is_no_quieter { return ahead }
-  }
-
-  fail if ahead.is_empty() { End.no_room } else { End.more_noise }
-}
-
-// The layout with `more` repeaters than this one, or none if there's no room for them.
-spec fn Cable.layout_after(self, layout: Layout, more: Int) -> Layout? {
-  if more <= 0 { return layout }
-  placement.add_repeater(try @layout_after(layout, more - 1), @aged_loss())
-}
-
-// True if the layout is as quiet as the next, or with repairs, as each of the next ten that have
-// room.
-spec fn Cable.is_quiet_enough_to_end(self, layout: Layout) -> Bool {
-  every more in 1..=if @wear.repairs > 0 { 10 } else { 1 } {
-    if @layout_after(layout, more) is some(later) {
-      @total_gain_db(later) >= @total_gain_db(layout)
-    }
-  }
-}
+// Why a study tried no higher count.
+pub type End =
+  | no_power    // One shore can't power another repeater.
+  | no_room     // The route has no place for another.
+  | more_noise  // None of the counts that it looked ahead to is quieter.
 
 // A design for each repeater count that's worth trying, from none upward.
 pub type Study {
@@ -335,49 +279,50 @@ pub type Study {
     }
   }
 
+// Tries each count in turn, until it meets one of the three reasons to end. A higher count that's
+// no quieter can't carry more, since distortion only grows and each repeater's power only shrinks.
 pub fn Study.of(cable: Cable) -> Study {
   claim identical(result.cable, cable)
 
   // The study stops only for the reason that it gives.
   claim if result.end != :no_power {
     last = result.designs[result.designs.size - 1].layout
-    cable.is_quiet_enough_to_end(last)
-      and (result.end == :no_room) == (cable.layout_after(last, 1) is none)
+    is_quiet_enough_to_end(cable, last)
+      and (result.end == :no_room) == (layout_after(cable, last, 1) is none)
   }
 
-  var designs = List<Design>(), layout = Layout.without_repeaters(cable.route)
-  var ahead = List<Layout>()
+  var designs = List<Design>(), counts = Lookahead.new(cable)
   loop {
-    invariant layout.positions.size == designs.size
-    invariant every at, later in ahead {
-      later.route == cable.route and later.positions.size == designs.size + at + 1
-    }
+    invariant identical(counts.cable, cable)
+      and counts.current.layout.positions.size == designs.size
 
-    design = cable.design(layout) else {
-      prove every count in designs.size..=max_length {
-        every light: Nanowatts {
-          if light >= cable.weakest_light() { not cable.circuit(count).has_room_for(light) }
-        }
-      } by {
-        feed.more_repeaters_have_no_room(
-          cable.circuit(designs.size),
-          cable.circuit(count),
-          cable.weakest_light(),
-          light,
-        )
-      }
-
+    design = cable.design(counts.current.layout) else {
+      proof no_higher_count_has_power(cable, designs.size)
       return Study { cable, designs, end: :no_power }
     }
 
     designs.push(design)
+    if not counts.has_room_for(1) { return Study { cable, designs, end: :no_room } }
+    if not counts.sees_quieter() { return Study { cable, designs, end: :more_noise } }
+    counts.advance()
+  }
+}
 
-    // No count on the way to a quieter one can end the study, since it has that one ahead too.
-    if ahead.is_empty() {
-      ahead = cable.layouts_until_quieter(layout) catch end { return Study { cable, designs, end } }
+// If one shore can't power this many repeaters with the weakest light that's allowed, it can't
+// power more of them with any.
+proof fn no_higher_count_has_power(cable: Cable, repeaters: Size) {
+  require not cable.circuit(repeaters).has_room_for(cable.weakest_light())
+  claim every count in repeaters..=max_length {
+    every light: Nanowatts {
+      if light >= cable.weakest_light() { not cable.circuit(count).has_room_for(light) }
     }
-
-    layout = ahead.remove(0)
+  } by {
+    feed.more_repeaters_have_no_room(
+      cable.circuit(repeaters),
+      cable.circuit(count),
+      cable.weakest_light(),
+      light,
+    )
   }
 }
 

@@ -1,4 +1,5 @@
 import random
+import ./placement
 import ./route { Stretch }
 import ./samples { pacific, random_equipment, random_light, random_wear }
 
