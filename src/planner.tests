@@ -1,4 +1,5 @@
 import random
+import ./first_day { FirstDay }
 import ./placement
 import ./route { Stretch }
 import ./samples { pacific, random_equipment, random_light, random_wear }
@@ -221,7 +222,7 @@ test "every design's figures follow the formulas, at its own light" (seed: u32) 
 
     // After each span, the margin is that of a cable which ends there.
     repairs = model_repairs(cable, spans)
-    for index, quality in cable.qualities(design) {
+    for index, quality in cable.qualities(design.layout, design.light) {
       expect quality.margin_db.is_near(
         model_margin(cable, spans[..index + 1], repairs, watts),
         1e-9,
@@ -348,7 +349,7 @@ test "the first day has the design's positions, light and current on new cable" 
   var cable = Cable { ..new, wear: random_wear(edit rng, 30) }
   cable.specified_light = each(none, random_light(edit rng, cable))
   for count, design in Study.of(cable).designs {
-    day = cable.first_day(design)
+    day = FirstDay.of(cable, design)
     spans = design.layout.spans()
     watts = F64(design.light) * 1e-9
     margin_db = model_margin(new, spans, model_repairs(new, spans), watts)

@@ -1,8 +1,10 @@
 // Words a study for a planner.
 import unicode
+import ./design { Design, LightLimit }
 import ./feed { Feed }
+import ./first_day { FirstDay }
 import ./optics
-import ./planner { Cable, Design, End, LightLimit, Study }
+import ./planner { Cable, End, Study }
 
 // What to print, and the reason if the design that was asked for doesn't exist or doesn't work.
 pub data Report { text: Text, problem: Text? }
@@ -76,9 +78,9 @@ fn basis_words(cable: Cable) -> Text {
 }
 
 fn first_day_words(cable: Cable, design: Design) -> Text {
-  proved require cable.can_always_feed(design)
+  proved require design.can_always_be_fed(cable)
 
-  day = cable.first_day(design)
+  day = FirstDay.of(cable, design)
   power: Text = if design.layout.repeaters() == 0 { "no feed" } else { volts_and_amps(day.feed) }
   "{terabits(day.megabits_per_second)} Tb/s, margin {margin(day.quality.margin_db)} dB, {power}"
 }
@@ -147,7 +149,7 @@ fn span_table(cable: Cable, design: Design) -> Text {
   spans = design.layout.spans()
   repairs = cable.wear.repairs_by_span(spans)
   gains_db = cable.gains_db(design.layout)
-  qualities = cable.qualities(design)
+  qualities = cable.qualities(design.layout, design.light)
   var position = 0
   for index, span in spans {
     position += span

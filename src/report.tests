@@ -245,7 +245,7 @@ test "wear is printed with its own figures, and only if there is any" (seed: u32
   expect shows(basis, 5, cable.wear.aging_db_per_km * F64(cable.route.length) / 1000.0)
   expect number_in(basis, 10) == F64(cable.wear.repairs)
 
-  day = cable.first_day(design)
+  day = FirstDay.of(cable, design)
   line = line_of(text, "First day")
   expect shows(line, 2, F64(day.megabits_per_second) / 1e6)
   expect shows_margin(line, 5, day.quality.margin_db)
