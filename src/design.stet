@@ -1,7 +1,7 @@
 // One repeater count's design: its light, and the signal, feed, capacity and cost that follow.
+import ./cable { Cable }
 import ./feed { Circuit, Feed, Nanowatts }
 import ./optics { Chain, Quality }
-import ./planner { Cable }
 import ./route { Layout }
 import ./wear { Repairs }
 

@@ -1,8 +1,8 @@
 // A design is made for the end of its cable's life. This works out how it does at the start.
+import ./cable { Cable }
 import ./design { Design }
 import ./feed { Feed }
 import ./optics { Chain, Quality }
-import ./planner { Cable }
 
 // How a design's positions, light and current do on new, unrepaired cable.
 pub data FirstDay { quality: Quality, feed: Feed, megabits_per_second: Int }

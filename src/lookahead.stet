@@ -3,8 +3,8 @@
 // Without repairs, it's enough to look at the next count: once an added repeater raises the noise,
 // so does every later one (see placement.stet). With repairs, each count shares them out afresh, so
 // the noise can rise and then fall again, and it looks at the next ten.
+import ./cable { Cable }
 import ./placement
-import ./planner { Cable }
 import ./route { Layout }
 
 const counts_ahead_with_repairs = 10

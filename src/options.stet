@@ -1,9 +1,10 @@
 // The command line, in the units that planners use. Each range is far wider than real equipment
 // needs, and keeps the exact arithmetic from overflowing.
 import cli
+import ./cable { Cable, Dollars }
 import ./feed { Supply }
 import ./optics { Channels, FiberPairs, Optics }
-import ./planner { Cable, Dollars, Study }
+import ./planner { Study }
 import ./route { Meters, Route, Stretch }
 import ./wear { Repairs, Wear }
 

@@ -1,8 +1,9 @@
 import random
 import ./first_day { FirstDay }
 import ./placement
-import ./route { Stretch }
+import ./route { Layout, Stretch }
 import ./samples { pacific, random_equipment, random_light, random_wear }
+import ./wear { Wear }
 
 fn recommendation(cable: Cable) -> Design {
   Study.of(cable).recommended() else panic("this cable should have a design")

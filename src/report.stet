@@ -1,10 +1,11 @@
 // Words a study for a planner.
 import unicode
+import ./cable { Cable }
 import ./design { Design, LightLimit }
 import ./feed { Feed }
 import ./first_day { FirstDay }
 import ./optics
-import ./planner { Cable, End, Study }
+import ./planner { End, Study }
 
 // What to print, and the reason if the design that was asked for doesn't exist or doesn't work.
 pub data Report { text: Text, problem: Text? }

@@ -1,8 +1,8 @@
 // Cables that several modules' tests share.
 import random
+import ./cable { Cable }
 import ./feed { Nanowatts, Supply }
 import ./optics { Optics }
-import ./planner { Cable }
 import ./route { Route, Stretch }
 import ./wear { Wear }
 
