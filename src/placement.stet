@@ -8,9 +8,9 @@
 // - Some best layout with one more repeater has exactly one in each span of the best layout before
 //   it, ends included. That tells which repeater could be at each pin.
 // - Each added repeater saves no more gain than the one before it did.
-import ./chart { Chart, are_apart }
+import ./chart { Chart }
 import ./decibels
-import ./route { Layout, Meters, Stretch, is_clear, max_length }
+import ./route { Layout, Meters, Stretch, max_length }
 
 // Given the best layout for some count, returns the best one with one more repeater, or none if
 // the route has no room for it.
@@ -21,57 +21,30 @@ pub fn add_repeater(best: Layout, loss_db_per_meter: F64) -> Layout? {
   claim if result is some(layout) { layout.route == best.route }
   claim if result is some(layout) { layout.positions.size == best.positions.size + 1 }
 
-  stretches = merged(best.route.forbidden)
-  pins = possible_pins(best, stretches)
-  path = try quietest_path(pins, stretches, loss_db_per_meter)
-  positions = repeater_positions(path, stretches)
+  chart = Chart.of(best.route.forbidden, best.route.length)
+  pins = possible_pins(best, chart)
+  path = try quietest_path(pins, chart, loss_db_per_meter)
+  positions = repeater_positions(path, chart)
   if positions.size != best.repeaters() + 1 { panic("the pins count one more repeater") }
   Layout.checked(best.route, positions) else panic("the search only uses allowed positions")
-}
-
-// Returns stretches that forbid the same positions, and are apart.
-fn merged(stretches: [Stretch]) -> List<Stretch> {
-  claim are_apart(result)
-  claim every position: Int { is_clear(result, position) == is_clear(stretches, position) }
-
-  sorted = stretches.sorted_by(each_one => each_one.first)
-  var joined = List<Stretch>()
-  for at, stretch in sorted {
-    invariant if joined.last() is some(latest) {
-      every i in at..sorted.size { latest.first <= sorted[i].first }
-    }
-
-    invariant every position: Int {
-      is_clear(joined, position) == is_clear(sorted[..at], position)
-    }
-
-    if edit joined.last() is some(previous) and stretch.first <= previous.last + 1 {
-      previous.last = max(previous.last, stretch.last)
-    } else {
-      joined.push(stretch)
-    }
-  }
-
-  joined
 }
 
 // A shore, or a repeater that's right beside a stretch, and how many spans come before it.
 data Pin { spans_before: Size, position: Meters }
 
 // Returns the pins that a layout with one more repeater may use, in order from shore to shore.
-fn possible_pins(best: Layout, stretches: [Stretch]) -> List<Pin> {
-  proved require are_apart(stretches)
+fn possible_pins(best: Layout, chart: Chart) -> List<Pin> {
   claim result.size >= 2 and result[0] == Pin { spans_before: 0, position: 0 }
   claim result[result.size - 1].spans_before == best.positions.size + 2
     and result[result.size - 1].position == best.route.length
   claim every pin in result[1..result.size - 1] {
-    0 < pin.position < best.route.length and is_clear(stretches, pin.position)
+    0 < pin.position < best.route.length and chart.is_clear(pin.position)
   }
 
   length = best.route.length
   var edges = List<Int>()
-  for stretch in stretches {
-    invariant every edge in edges { is_clear(stretches, edge) }
+  for stretch in chart.stretches {
+    invariant every edge in edges { chart.is_clear(edge) }
 
     edges.extend([stretch.first - 1, stretch.last + 1])
   }
@@ -127,7 +100,7 @@ data Obstacle { stretch: Stretch, spans_after: Meters }
 // Returns an obstacle, or none if the run is clear. Wide stretches may lie close together and far
 // from the run's end, so it looks first just before the `latest` obstacle of a similar run.
 fn Run.obstacle(self, chart: Chart, latest: Obstacle?) -> Obstacle? {
-  claim (result is none) == @is_clear_of(chart.stretches)
+  claim (result is none) == @is_clear_of(chart)
 
   split = max(@spans - (latest?.spans_after else 0), 1)
   @last_obstacle(chart, 1, split) else @last_obstacle(chart, split, @spans)
@@ -136,7 +109,7 @@ fn Run.obstacle(self, chart: Chart, latest: Obstacle?) -> Obstacle? {
 // Returns the last obstacle among the run's repeaters from step `first` to just before `end`.
 fn Run.last_obstacle(self, chart: Chart, first: Meters, end: Meters) -> Obstacle? {
   proved require end <= @spans
-  claim (result is none) == every step in first..end { is_clear(chart.stretches, @span_end(step)) }
+  claim (result is none) == every step in first..end { chart.is_clear(@span_end(step)) }
 
   for step in reverse first..end {
     if chart.stretch_at(@position(step)) is some(stretch) {
@@ -209,7 +182,7 @@ fn quietest_arrival(
   yardstick: Yardstick,
 ) -> Arrival? {
   proved require at == arrivals.size < pins.size
-  claim if result is some(arrival) { arrival.reaches(at, pins, chart.stretches) }
+  claim if result is some(arrival) { arrival.reaches(at, pins, chart) }
 
   // Short runs come first. They're the likeliest to be clear, so they soon set a gain to beat. Its
   // rivals have spans much like its own, so its tangent is close for them too.
@@ -245,12 +218,12 @@ fn quietest_arrival(
 }
 
 // Returns the runs from the first pin to the last that have the least total gain.
-fn quietest_path(pins: [Pin], stretches: [Stretch], loss_db_per_meter: F64) -> List<Run>? {
-  proved require are_apart(stretches) and pins.size >= 2
-  proved require every i in 1..pins.size - 1 { is_clear(stretches, pins[i].position) }
+fn quietest_path(pins: [Pin], chart: Chart, loss_db_per_meter: F64) -> List<Run>? {
+  proved require pins.size >= 2
+  proved require every i in 1..pins.size - 1 { chart.is_clear(pins[i].position) }
   claim if result is some(runs) {
     runs.size >= 1
-      and is_path(runs, stretches)
+      and is_path(runs, chart)
       and runs[0].start == pins[0].position
       and runs[runs.size - 1].end() == pins[pins.size - 1].position
       and runs.sum(run => run.spans) == pins[pins.size - 1].spans_before - pins[0].spans_before
@@ -259,11 +232,10 @@ fn quietest_path(pins: [Pin], stretches: [Stretch], loss_db_per_meter: F64) -> L
   shore = pins[pins.size - 1]
   span_meters = F64(shore.position) / F64(shore.spans_before)
   yardstick = Yardstick { span_meters, loss_db_per_meter }
-  chart = Chart.of(stretches, shore.position)
   var arrivals = List<Arrival?>()
   for next in 0..pins.size {
     invariant arrivals.size == next and every at, known in arrivals {
-      if known is some(arrival) { arrival.reaches(at, pins, stretches) }
+      if known is some(arrival) { arrival.reaches(at, pins, chart) }
     }
 
     arrivals.push(quietest_arrival(next, pins, arrivals, chart, yardstick))
@@ -272,9 +244,9 @@ fn quietest_path(pins: [Pin], stretches: [Stretch], loss_db_per_meter: F64) -> L
   var path = List<Run>(), at = pins.size - 1
   while at > 0 {
     invariant 0 <= at < pins.size and path.is_empty() == (at == pins.size - 1)
-    invariant every run in path { run.is_clear_of(stretches) }
+    invariant every run in path { run.is_clear_of(chart) }
     invariant every i in 1..path.size {
-      path[i].end() == path[i - 1].start and is_clear(stretches, path[i - 1].start)
+      path[i].end() == path[i - 1].start and chart.is_clear(path[i - 1].start)
     }
 
     invariant if path.size > 0 {
@@ -293,22 +265,22 @@ fn quietest_path(pins: [Pin], stretches: [Stretch], loss_db_per_meter: F64) -> L
 }
 
 // Returns the positions of a path's repeaters, which are at its pins and between them. Only the
-// claims use `stretches`.
-fn repeater_positions(path: [Run], stretches: [Stretch]) -> List<Meters> {
-  proved require path.size >= 1 and is_path(path, stretches)
+// claims use `chart`.
+fn repeater_positions(path: [Run], chart: Chart) -> List<Meters> {
+  proved require path.size >= 1 and is_path(path, chart)
   proved require every run in path { run.end() <= max_length }
   claim never panics
   claim result.size == path.sum(run => run.spans) - 1
   claim every i in 1..result.size { result[i - 1] < result[i] }
   claim every position in result {
-    0 < position < path[path.size - 1].end() and is_clear(stretches, position)
+    0 < position < path[path.size - 1].end() and chart.is_clear(position)
   }
 
   var positions = List<Meters>()
   for index, run in path {
     invariant positions.size == max(path[..index].sum(done => done.spans) - 1, 0)
     invariant every position in positions {
-      index > 0 and 0 < position < path[index - 1].end() and is_clear(stretches, position)
+      index > 0 and 0 < position < path[index - 1].end() and chart.is_clear(position)
     }
 
     if index > 0 { positions.push(run.start) }
@@ -328,8 +300,8 @@ spec fn Run.span_end(self, step: Int) -> Int {
 }
 
 // True if no repeater between the run's two pins is in a stretch.
-spec fn Run.is_clear_of(self, stretches: [Stretch]) -> Bool {
-  every step in 1..@spans { is_clear(stretches, @span_end(step)) }
+spec fn Run.is_clear_of(self, chart: Chart) -> Bool {
+  every step in 1..@spans { chart.is_clear(@span_end(step)) }
 }
 
 spec fn Run.joins(self, first: Pin, last: Pin) -> Bool {
@@ -340,16 +312,14 @@ spec fn Run.joins(self, first: Pin, last: Pin) -> Bool {
 
 // True if each run starts where the one before it ends, and no repeater in or between the runs is
 // in a stretch.
-spec fn is_path(runs: [Run], stretches: [Stretch]) -> Bool {
-  (every run in runs { run.is_clear_of(stretches) }) and every i in 1..runs.size {
-    runs[i - 1].end() == runs[i].start and is_clear(stretches, runs[i].start)
+spec fn is_path(runs: [Run], chart: Chart) -> Bool {
+  (every run in runs { run.is_clear_of(chart) }) and every i in 1..runs.size {
+    runs[i - 1].end() == runs[i].start and chart.is_clear(runs[i].start)
   }
 }
 
 // True if the arrival's run leads to the pin at index `at` from an earlier one, clear of the
 // stretches.
-spec fn Arrival.reaches(self, at: Int, pins: [Pin], stretches: [Stretch]) -> Bool {
-  @previous < at < pins.size
-    and @run.joins(pins[@previous], pins[at])
-    and @run.is_clear_of(stretches)
+spec fn Arrival.reaches(self, at: Int, pins: [Pin], chart: Chart) -> Bool {
+  @previous < at < pins.size and @run.joins(pins[@previous], pins[at]) and @run.is_clear_of(chart)
 }

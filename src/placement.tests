@@ -131,8 +131,7 @@ test "across an ocean, no layout on a 10 km grid is quieter" {
 // The search with no shortcuts: every clear run to every pin is measured, and of those that tie,
 // the longest is kept.
 fn unpruned_positions(best: Layout, loss: F64) -> List<Meters>? {
-  stretches = merged(best.route.forbidden)
-  pins = possible_pins(best, stretches)
+  pins = possible_pins(best, Chart.of(best.route.forbidden, best.route.length))
   var ways: List<(F64, List<Meters>)?> = [(-F64.infinity(), [])]
   for at in 1..pins.size {
     var way: (F64, List<Meters>)? = none
