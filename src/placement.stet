@@ -10,7 +10,8 @@
 // - Each added repeater saves no more gain than the one before it did.
 import ./chart { Chart }
 import ./decibels
-import ./route { Layout, Meters, Stretch, max_length }
+import ./route { Layout, Meters, max_length }
+import ./run { Obstacle, Pin, Run }
 
 // Given the best layout for some count, returns the best one with one more repeater, or none if
 // the route has no room for it.
@@ -28,9 +29,6 @@ pub fn add_repeater(best: Layout, loss_db_per_meter: F64) -> Layout? {
   if positions.size != best.repeaters() + 1 { panic("the pins count one more repeater") }
   Layout.checked(best.route, positions) else panic("the search only uses allowed positions")
 }
-
-// A shore, or a repeater that's right beside a stretch, and how many spans come before it.
-data Pin { spans_before: Size, position: Meters }
 
 // Returns the pins that a layout with one more repeater may use, in order from shore to shore.
 fn possible_pins(best: Layout, chart: Chart) -> List<Pin> {
@@ -66,64 +64,6 @@ fn possible_pins(best: Layout, chart: Chart) -> List<Pin> {
 
   pins.push(Pin { spans_before: best.repeaters() + 2, position: length })
   pins
-}
-
-// The spans between two pins. They're as even as whole meters allow: the last `long_spans` of them
-// are a meter longer than the others.
-data Run { start: Meters, spans: Meters, short_length: Meters, long_spans: Meters }
-  where short_length >= 1 and long_spans < spans
-
-// Returns none if the pins don't leave a meter for each span.
-fn Run.between(first: Pin, last: Pin) -> Run? {
-  claim if result is some(run) { run.joins(first, last) }
-
-  spans = last.spans_before - first.spans_before
-  length = last.position - first.position
-  if not 1 <= spans <= length { return none }
-  Run { start: first.position, spans, short_length: length / spans, long_spans: length % spans }
-}
-
-// Returns where the first `step` spans end.
-fn Run.position(self, step: Meters) -> Int {
-  @start + step * @short_length + max(step - (@spans - @long_spans), 0)
-}
-
-fn Run.gain_db(self, loss_db_per_meter: F64) -> F64 {
-  short_spans = F64(@spans - @long_spans)
-  as_short_spans = short_spans + F64(@long_spans) * decibels.to_ratio(loss_db_per_meter)
-  F64(@short_length) * loss_db_per_meter + decibels.from_ratio(as_short_spans)
-}
-
-// A stretch that one of a run's repeaters is in, and how many spans come after that repeater.
-data Obstacle { stretch: Stretch, spans_after: Meters }
-
-// Returns an obstacle, or none if the run is clear. Wide stretches may lie close together and far
-// from the run's end, so it looks first just before the `latest` obstacle of a similar run.
-fn Run.obstacle(self, chart: Chart, latest: Obstacle?) -> Obstacle? {
-  claim (result is none) == @is_clear_of(chart)
-
-  split = max(@spans - (latest?.spans_after else 0), 1)
-  @last_obstacle(chart, 1, split) else @last_obstacle(chart, split, @spans)
-}
-
-// Returns the last obstacle among the run's repeaters from step `first` to just before `end`.
-fn Run.last_obstacle(self, chart: Chart, first: Meters, end: Meters) -> Obstacle? {
-  proved require end <= @spans
-  claim (result is none) == every step in first..end { chart.is_clear(@span_end(step)) }
-
-  for step in reverse first..end {
-    if chart.stretch_at(@position(step)) is some(stretch) {
-      return Obstacle { stretch, spans_after: @spans - step }
-    }
-  }
-
-  none
-}
-
-// True only if one of the run's repeaters is in the stretch. It tries just the likeliest.
-fn Run.hits(self, stretch: Stretch) -> Bool {
-  step = (stretch.last - @start) / @short_length
-  1 <= step < @spans and stretch.first <= @position(step) <= stretch.last
 }
 
 // Measures gain as a multiple of the gain of one span, were all the spans equal. Then a run's gain
@@ -197,11 +137,11 @@ fn quietest_arrival(
 
     // Runs from nearby pins end in much the same way, so what blocked one often blocks the next.
     run = Run.between(pins[previous], pins[at]) else continue
-    if obstacle is some(latest) and run.hits(latest.stretch) { continue }
+    if obstacle is some(latest) and run.surely_hits(latest.stretch) { continue }
 
     own_tangent = yardstick.tangent(F64(meters) / F64(spans))
     if to_beat.surely_beats(before, own_tangent.least_multiple(spans, meters)) { continue }
-    if run.obstacle(chart, obstacle) is some(found) {
+    if run.find_obstacle(chart, obstacle) is some(found) {
       obstacle = found
       continue
     }
@@ -291,24 +231,6 @@ fn repeater_positions(path: [Run], chart: Chart) -> List<Meters> {
 }
 
 // The rest are the terms that the claims above use.
-
-spec fn Run.end(self) -> Int { @start + @spans * @short_length + @long_spans }
-
-// Where the first `step` spans end.
-spec fn Run.span_end(self, step: Int) -> Int {
-  @start + step * @short_length + max(step - (@spans - @long_spans), 0)
-}
-
-// True if no repeater between the run's two pins is in a stretch.
-spec fn Run.is_clear_of(self, chart: Chart) -> Bool {
-  every step in 1..@spans { chart.is_clear(@span_end(step)) }
-}
-
-spec fn Run.joins(self, first: Pin, last: Pin) -> Bool {
-  @start == first.position
-    and @end() == last.position
-    and @spans == last.spans_before - first.spans_before
-}
 
 // True if each run starts where the one before it ends, and no repeater in or between the runs is
 // in a stretch.

@@ -1,5 +1,5 @@
 import random
-import ./route { Route }
+import ./route { Route, Stretch }
 
 fn route_of(length: Meters, stretches: [(Int, Int)]) -> Route {
   Route { length, forbidden: stretches.map(((first, last)) => Stretch { first, last }) }
