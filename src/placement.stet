@@ -8,10 +8,14 @@
 // - Some best layout with one more repeater has exactly one in each span of the best layout before
 //   it, ends included. That tells which repeater could be at each pin.
 // - Each added repeater saves no more gain than the one before it did.
+//
+// A route with many stretches has too many runs between pins to measure them all, so the search
+// asks shortcuts.stet which to pass over. That only saves time, and never changes a position.
 import ./chart { Chart }
 import ./decibels
 import ./route { Layout, Meters, max_length }
-import ./run { Obstacle, Pin, Run }
+import ./run { Pin, Run }
+import ./shortcuts { Gain, Shortcuts, Yardstick, no_gain }
 
 // Given the best layout for some count, returns the best one with one more repeater, or none if
 // the route has no room for it.
@@ -66,92 +70,43 @@ fn possible_pins(best: Layout, chart: Chart) -> List<Pin> {
   pins
 }
 
-// Measures gain as a multiple of the gain of one span, were all the spans equal. Then a run's gain
-// has a close lower bound that takes no logarithms. A multiple can overflow, so the search only
-// uses it to pass over runs, and chooses among the rest in decibels.
-data Yardstick { span_meters: F64, loss_db_per_meter: F64 }
-
-// A total gain, in decibels and by the yardstick.
-data Gain { db: F64, multiple: F64 }
-
-const no_gain = Gain { db: -F64.infinity(), multiple: 0.0 }
-
-fn Yardstick.measure(self, db: F64) -> Gain {
-  Gain { db, multiple: decibels.to_ratio(db - @span_meters * @loss_db_per_meter) }
-}
-
-// A straight line that touches the curve of a span's multiple at one length, and is below it at
-// every other.
-data Tangent { span_meters: F64 = 0.0, multiple: F64 = 0.0, growth_per_meter: F64 = 0.0 }
-
-// Floats near zero have too few digits to be compared closely, so a tangent is lowered by this.
-const negligible = 1e-300
-
-fn Yardstick.tangent(self, span_meters: F64) -> Tangent {
-  Tangent {
-    span_meters,
-    multiple: max(@measure(span_meters * @loss_db_per_meter).multiple - negligible, 0.0),
-    growth_per_meter: @loss_db_per_meter * decibels.nepers_per_db,
-  }
-}
-
-// Returns no more than the multiple of any `spans` spans that add up to `meters`.
-fn Tangent.least_multiple(self, spans: Int, meters: Int) -> F64 {
-  @multiple * (F64(spans) + (F64(meters) - F64(spans) * @span_meters) * @growth_per_meter)
-}
-
-// Multiples are only told apart by this factor, which is more than floats can be off by.
-const clearly_more = 1.0 + 1e-10
-
-// True only if this gain is less than `before` would be after a run of at least `multiple`.
-fn Gain.surely_beats(self, before: Gain, multiple: F64) -> Bool {
-  // After a very long span, no run adds enough for the first test, so the second is in decibels.
-  before.multiple + multiple > @multiple * clearly_more
-    or decibels.add_or_less(before.db, multiple / before.multiple) > @db
-}
-
 // A way to reach a pin: its total gain, its last run, and the index of the pin where that starts.
 data Arrival { gain: Gain, run: Run, previous: Size }
 
-// Returns the quietest way to reach the pin at index `at`, given those for the pins before it.
+// Returns the quietest way to reach the pin at index `at`, given the least gain at each pin before
+// it that can be reached. Its last run starts at one of those, has a meter for each span, and puts
+// no repeater in a stretch. In a tie, it's the run from the earliest pin.
 fn quietest_arrival(
   at: Size,
   pins: [Pin],
-  arrivals: [Arrival?],
+  gains: [Gain?],
   chart: Chart,
   yardstick: Yardstick,
 ) -> Arrival? {
-  proved require at == arrivals.size < pins.size
+  proved require at == gains.size < pins.size
   claim if result is some(arrival) { arrival.reaches(at, pins, chart) }
 
-  // Short runs come first. They're the likeliest to be clear, so they soon set a gain to beat. Its
-  // rivals have spans much like its own, so its tangent is close for them too.
-  var best: Arrival? = none, obstacle: Obstacle? = none
-  var to_beat = yardstick.measure(F64.infinity()), tangent = Tangent {}
-  for previous in reverse 0..at {
-    spans = pins[at].spans_before - pins[previous].spans_before
-    if spans < 1 { continue }
-    before = if previous == 0 { no_gain } else { arrivals[previous]?.gain else continue }
-    meters = pins[at].position - pins[previous].position
-    if to_beat.surely_beats(before, tangent.least_multiple(spans, meters)) { continue }
+  // Short runs come first. They're the likeliest to be clear, so they soon set a gain to beat.
+  var best: Arrival? = none, shortcuts = Shortcuts.new(yardstick)
+  last = pins[at]
+  for previous, first in reverse pins[..at] {
+    before = gains[previous] else continue
 
-    // Runs from nearby pins end in much the same way, so what blocked one often blocks the next.
-    run = Run.between(pins[previous], pins[at]) else continue
-    if obstacle is some(latest) and run.surely_hits(latest.stretch) { continue }
+    // This only saves time. The answer is the same without it.
+    if shortcuts.rule_out(before, first, last) { continue }
 
-    own_tangent = yardstick.tangent(F64(meters) / F64(spans))
-    if to_beat.surely_beats(before, own_tangent.least_multiple(spans, meters)) { continue }
-    if run.find_obstacle(chart, obstacle) is some(found) {
-      obstacle = found
+    run = Run.between(first, last) else continue
+    if run.find_obstacle(chart, hint: shortcuts.latest_obstacle) is some(obstacle) {
+      shortcuts.note_obstacle(obstacle)
       continue
     }
 
     gain_db = decibels.add(before.db, run.gain_db(yardstick.loss_db_per_meter))
-    if to_beat.db < gain_db { continue }
+    if best is some(leader) and leader.gain.db < gain_db { continue }
 
-    to_beat = yardstick.measure(gain_db)
-    tangent = own_tangent
-    best = Arrival { gain: to_beat, run, previous }
+    gain = yardstick.measure(gain_db)
+    best = Arrival { gain, run, previous }
+    shortcuts.note_leader(gain, run)
   }
 
   best
@@ -172,13 +127,17 @@ fn quietest_path(pins: [Pin], chart: Chart, loss_db_per_meter: F64) -> List<Run>
   shore = pins[pins.size - 1]
   span_meters = F64(shore.position) / F64(shore.spans_before)
   yardstick = Yardstick { span_meters, loss_db_per_meter }
-  var arrivals = List<Arrival?>()
-  for next in 0..pins.size {
-    invariant arrivals.size == next and every at, known in arrivals {
+
+  // The first pin is the shore, where the light starts with no gain.
+  var arrivals: List<Arrival?> = [none], gains: List<Gain?> = [no_gain]
+  for next in 1..pins.size {
+    invariant arrivals.size == gains.size == next and every at, known in arrivals {
       if known is some(arrival) { arrival.reaches(at, pins, chart) }
     }
 
-    arrivals.push(quietest_arrival(next, pins, arrivals, chart, yardstick))
+    arrival = quietest_arrival(next, pins, gains, chart, yardstick)
+    arrivals.push(arrival)
+    gains.push(arrival?.gain)
   }
 
   var path = List<Run>(), at = pins.size - 1
