@@ -32,6 +32,22 @@ pub const pacific = Cable {
   dollars_per_repeater: 400_000,
 }
 
+// Returns a cable of 200 to 1,200 km that has most of the sample's equipment, and always a design.
+pub fn random_regional_cable(edit rng: random.Rng) -> Cable {
+  var cable = pacific
+  cable.route.length = 200_000 + rng.below(1_000_000)
+  for _ in 0..rng.below(6) {
+    first = rng.below(cable.route.length - 70_000)
+    cable.route.forbidden.push(Stretch { first, last: first + rng.below(70_000) })
+  }
+
+  cable.supply.max_millivolts = 1_000_000 + rng.below(4_000_000)
+  cable.supply.max_milliamps = 300 + rng.below(2000)
+  cable.optics.distortion_per_square_watt = F64(rng.below(4)) * 300.0
+  cable.optics.required_snr_db = 0.0
+  cable
+}
+
 // Returns a cable of up to 400 km in which all the equipment differs from the sample's.
 pub fn random_equipment(edit rng: random.Rng) -> Cable {
   length = 1 + rng.below(400_000)
