@@ -5,7 +5,7 @@ import ./model {
 }
 import ./placement
 import ./route { Layout, Stretch }
-import ./samples { pacific, random_equipment, random_light, random_regional_cable, random_wear }
+import ./samples { carrying_little, drawn_cable, pacific, random_cable, random_regional_cable }
 import ./wear { Wear }
 
 fn recommendation(cable: Cable) -> Design {
@@ -79,12 +79,8 @@ test "a margin of exactly nothing is enough, and any less isn't" {
 }
 
 test "of counts that tie in capacity, the lowest is recommended" {
-  // One slow channel with a wide coding gap carries so little that many counts round to the same.
-  var cable = pacific
-  cable.optics.fiber_pairs = 1
-  cable.optics.channels = 1
-  cable.optics.symbols_per_second = 1e9
-  cable.optics.coding_gap_db = 50.0
+  // It carries so little that many counts round to the same.
+  cable = carrying_little(pacific, pacific.optics.noise_figure_db)
   study = Study.of(cable)
   most = study.designs.map(design => design.megabits_per_second).max()
   tied = study.designs.filter(design => design.megabits_per_second == most)
@@ -114,10 +110,7 @@ test "no count or light power beats the recommendation, even past the end of the
 }
 
 test "every design's figures follow the formulas, at its own light" (seed: u32) {
-  var rng = random.new(seed)
-  var cable = random_equipment(edit rng)
-  cable.wear = each(cable.wear, random_wear(edit rng, 30))
-  cable.specified_light = each(none, random_light(edit rng, cable))
+  cable = drawn_cable(seed, each(:no_wear, :repairs_up_to(30)), each(:chosen, :specified))
   fiber = cable.optics
   for count, design in Study.of(cable).designs {
     spans = design.layout.spans()
@@ -143,9 +136,7 @@ test "every design's figures follow the formulas, at its own light" (seed: u32) 
 }
 
 test "a design names the limit that its light has reached" (seed: u32) {
-  var rng = random.new(seed)
-  var cable = random_equipment(edit rng)
-  cable.wear = each(cable.wear, random_wear(edit rng, 30))
+  cable = drawn_cable(seed, each(:no_wear, :repairs_up_to(30)), :chosen)
   fiber = cable.optics
   for count, design in Study.of(cable).designs {
     spans = design.layout.spans()
@@ -168,9 +159,8 @@ test "a study ends once one span's noise hides what another repeater would save"
 }
 
 test "no count past the end of a study beats the best in it, whatever the equipment" (seed: u32) {
-  var rng = random.new(seed)
-  var cable = random_equipment(edit rng)
-  cable.wear = each(cable.wear, random_wear(edit rng, 0))  // With repairs, a later count may.
+  // With repairs, a later count may.
+  cable = drawn_cable(seed, each(:no_wear, :aging), :chosen)
   designs = Study.of(cable).designs
   best_db = designs.map(design => design.quality.snr_db).max() else panic("there's a design")
   var layout = designs[designs.size - 1].layout
@@ -188,9 +178,7 @@ test "no count past the end of a study beats the best in it, whatever the equipm
 test "counts are placed as on aged fiber, and without repairs, tried until one raises the noise" (
   seed: u32,
 ) {
-  var rng = random.new(seed)
-  var cable = random_equipment(edit rng)
-  cable.wear = random_wear(edit rng, each(0, 200))
+  cable = drawn_cable(seed, each(:aging, :repairs_up_to(200)), :chosen)
   study = Study.of(cable)
   var layout = Layout.without_repeaters(cable.route), before = F64.infinity()
   for design in study.designs {
@@ -223,8 +211,7 @@ fn model_noises(cable: Cable, most: Int) -> List<F64> {
 
 test "noise ends the counts at the first that's as quiet as the next ten, powered or not" {
   var rng = random.new(each(0..300))
-  var cable = random_equipment(edit rng)
-  cable.wear = random_wear(edit rng, each(12, 200))
+  var cable = random_cable(edit rng, :repairs_up_to(each(12, 200)), :chosen)
   cable.supply.max_millivolts *= each(1, 100)
   if each(false, true) {
     // This leaves room for at most a dozen repeaters, at single meters.
@@ -255,10 +242,8 @@ test "noise ends the counts at the first that's as quiet as the next ten, powere
 }
 
 test "the first day has the design's positions, light and current on new cable" (seed: u32) {
-  var rng = random.new(seed)
-  new = random_equipment(edit rng)
-  var cable = Cable { ..new, wear: random_wear(edit rng, 30) }
-  cable.specified_light = each(none, random_light(edit rng, cable))
+  cable = drawn_cable(seed, :repairs_up_to(30), each(:chosen, :specified))
+  new = Cable { ..cable, wear: Wear {} }
   for count, design in Study.of(cable).designs {
     day = FirstDay.of(cable, design)
     spans = design.layout.spans()
@@ -277,10 +262,7 @@ test "the first day has the design's positions, light and current on new cable" 
 }
 
 test "a design stays within one shore's limits after any number of its repairs" (seed: u32) {
-  var rng = random.new(seed)
-  var cable = random_equipment(edit rng)
-  cable.wear = random_wear(edit rng, 30)
-  cable.specified_light = each(none, random_light(edit rng, cable))
+  cable = drawn_cable(seed, :repairs_up_to(30), each(:chosen, :specified))
   for count, design in Study.of(cable).designs {
     watts = F64(design.light) * 1e-9
     for repairs in 0..=cable.wear.repairs {
@@ -298,10 +280,7 @@ test "a design stays within one shore's limits after any number of its repairs" 
 test "no even spread of the repairs, at any age, is worse than the margin that's reported" (
   seed: u32,
 ) {
-  var rng = random.new(seed)
-  var cable = random_equipment(edit rng)
-  cable.wear = random_wear(edit rng, 20)
-  cable.specified_light = each(none, random_light(edit rng, cable))
+  cable = drawn_cable(seed, :repairs_up_to(20), each(:chosen, :specified))
   var younger = copy cable
   younger.wear.aging_db_per_km *= each(0.0, 0.5, 1.0)
   for design in Study.of(cable).designs.first_items(7) {
@@ -335,9 +314,7 @@ test "repairs at equal distances, wherever they start, aren't worse than the rep
   seed: u32,
 ) {
   var rng = random.new(seed)
-  var cable = random_equipment(edit rng)
-  cable.wear = random_wear(edit rng, each(12, 200))
-  cable.specified_light = each(none, random_light(edit rng, cable))
+  cable = random_cable(edit rng, :repairs_up_to(each(12, 200)), each(:chosen, :specified))
   var younger = copy cable
   younger.wear.aging_db_per_km *= rng.float()
   repairs = cable.wear.repairs
@@ -381,12 +358,10 @@ test "a specified light may use the last millivolt, and isn't dimmed to fit anot
 test "a specified light moves no repeater, and drops only the counts that can't be fed with it" (
   seed: u32,
 ) {
-  var rng = random.new(seed)
-  var cable = random_equipment(edit rng)
-  cable.wear = each(cable.wear, random_wear(edit rng, 30))
-  free = Study.of(cable)
-  light = random_light(edit rng, cable)
-  study = Study.of(Cable { ..cable, specified_light: light })
+  cable = drawn_cable(seed, each(:no_wear, :repairs_up_to(30)), :specified)
+  light = cable.specified_light else panic("a light was drawn")
+  free = Study.of(Cable { ..cable, specified_light: none })
+  study = Study.of(cable)
   for count, design in study.designs {
     expect design.light == light and design.layout == free.designs[count].layout
   }
@@ -403,11 +378,9 @@ test "a specified light moves no repeater, and drops only the counts that can't 
 test "no count with the specified light beats the recommendation, even past the study's end" (
   seed: u32,
 ) {
-  var rng = random.new(seed)
-  var cable = random_equipment(edit rng)
-  cable.wear = each(cable.wear, random_wear(edit rng, 0))  // With repairs, a later count may.
-  light = random_light(edit rng, cable)
-  cable.specified_light = light
+  // With repairs, a later count may.
+  cable = drawn_cable(seed, each(:no_wear, :aging), :specified)
+  light = cable.specified_light else panic("a light was drawn")
   study = Study.of(cable)
   var layout = Layout.without_repeaters(cable.route)
   for _ in 0..study.designs.size + 10 {

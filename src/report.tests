@@ -1,6 +1,6 @@
 import random
 import ./route { Stretch }
-import ./samples { pacific, random_equipment, random_light, random_wear }
+import ./samples { carrying_little, drawn_cable, pacific, random_cable, random_light }
 
 fn line_of(text: Str, label: Str) -> Str {
   text.lines().first_where(line => line.starts_with(label)) else panic("no {label} line")
@@ -37,8 +37,7 @@ fn rows_of(text: Str, label: Str) -> List<Str> {
 
 test "a design is printed with its own figures and positions" (seed: u32) {
   var rng = random.new(seed)
-  var cable = random_equipment(edit rng)
-  cable.specified_light = each(none, random_light(edit rng, cable))
+  cable = random_cable(edit rng, :no_wear, each(:chosen, :specified))
   study = Study.of(cable)
   count = rng.below(study.designs.size)
   design = study.designs[count]
@@ -73,10 +72,7 @@ test "a design is printed with its own figures and positions" (seed: u32) {
 }
 
 test "each row of the tradeoff has its own count's figures and remarks" (seed: u32) {
-  var rng = random.new(seed)
-  var cable = random_equipment(edit rng)
-  cable.specified_light = each(none, random_light(edit rng, cable))
-  study = Study.of(cable)
+  study = Study.of(drawn_cable(seed, :no_wear, each(:chosen, :specified)))
   rows = rows_of(Report.of(study, 0, true).text, "Repeaters ")
   expect rows.size == study.designs.size
   for count, design in study.designs {
@@ -98,8 +94,7 @@ test "each row of the tradeoff has its own count's figures and remarks" (seed: u
 test "the tradeoff has 12 of the worthwhile counts, or all if there are fewer, and the best value" (
   seed: u32,
 ) {
-  var rng = random.new(seed)
-  study = Study.of(random_equipment(edit rng))
+  study = Study.of(drawn_cable(seed, :no_wear, :chosen))
   worthwhile = study.worthwhile_counts()
   text = Report.of(study, 0, false).text
   rows = rows_of(text, "Repeaters ")
@@ -113,15 +108,9 @@ test "the best value works, carries something, and costs the least for what it c
   seed: u32,
   carries_little: Bool,
 ) {
-  var rng = random.new(seed)
-  var cable = random_equipment(edit rng)
+  var cable = drawn_cable(seed, :no_wear, :chosen)
   if carries_little {
-    cable.optics.fiber_pairs = 1
-    cable.optics.channels = 1
-    cable.optics.symbols_per_second = 1e9
-    cable.optics.noise_figure_db += 25.0
-    cable.optics.required_snr_db = 0.0
-    cable.optics.coding_gap_db = 50.0
+    cable = carrying_little(cable, cable.optics.noise_figure_db + 25.0)
   }
 
   study = Study.of(cable)
@@ -139,7 +128,7 @@ test "the best value works, carries something, and costs the least for what it c
 
 test "a margin reads as negative just when it is, however near it is to nothing" (seed: u32) {
   var rng = random.new(seed)
-  var cable = random_equipment(edit rng)
+  var cable = random_cable(edit rng, :no_wear, :chosen)
   signals = Study.of(cable).designs.map(design => design.quality.snr_db)
   count = signals.find_max_by(signal => signal) else panic("there's a design")
   missed_by = F64(rng.below(3) - 1) * F64(10).pow(-9.0 * rng.float())
@@ -162,8 +151,7 @@ test "a margin reads as negative just when it is, however near it is to nothing"
 
 test "a figure has a minus sign only if it reads as less than zero" (seed: u32) {
   var rng = random.new(seed)
-  var cable = random_equipment(edit rng)
-  cable.wear = random_wear(edit rng, 3)
+  var cable = random_cable(edit rng, :repairs_up_to(3), :chosen)
 
   // A planner may type a zero as -0.
   if rng.below(4) == 0 { cable.optics.required_snr_db = -0.0 }
@@ -201,13 +189,7 @@ test "a long list of counts is spread from its first to its last" {
 }
 
 test "a design that carries nothing has no cost per Tb/s" {
-  var cable = pacific
-  cable.optics.fiber_pairs = 1
-  cable.optics.channels = 1
-  cable.optics.symbols_per_second = 1e9
-  cable.optics.noise_figure_db = 25.0
-  cable.optics.required_snr_db = 0.0
-  cable.optics.coding_gap_db = 50.0
+  cable = carrying_little(pacific, noise_figure_db: 25.0)
   rows = rows_of(Report.of(Study.of(cable), none, false).text, "Repeaters ")
   expect rows.size == 1 and rows[0].words().get(6) == "-"
   expect not rows[0].contains("best value")
@@ -227,8 +209,7 @@ test "a refusal blames the end of the study only if more repeaters might have he
 
 test "wear is printed with its own figures, and only if there is any" (seed: u32) {
   var rng = random.new(seed)
-  var cable = random_equipment(edit rng)
-  cable.wear = random_wear(edit rng, each(0, 200))
+  cable = random_cable(edit rng, each(:aging, :repairs_up_to(200)), :chosen)
   study = Study.of(cable)
   count = rng.below(study.designs.size)
   design = study.designs[count]

@@ -48,8 +48,33 @@ pub fn random_regional_cable(edit rng: random.Rng) -> Cable {
   cable
 }
 
+// The wear to draw for a cable. Aging may come out as none, and comes with repairs too.
+pub type DrawnWear = no_wear | aging | repairs_up_to(Int)
+
+// Whether each design chooses its own light, or one is drawn for them all.
+pub type DrawnLight = chosen | specified
+
+// Returns a short cable with random equipment, and the kinds of wear and light that are asked for.
+pub fn random_cable(edit rng: random.Rng, wear: DrawnWear, light: DrawnLight) -> Cable {
+  var cable = random_equipment(edit rng)
+  cable.wear = match wear {
+    :no_wear => Wear {}
+    :aging => random_wear(edit rng, 0)
+    :repairs_up_to(most) => random_wear(edit rng, most)
+  }
+
+  if light == :specified { cable.specified_light = random_light(edit rng, cable) }
+  cable
+}
+
+// The same, for a test that draws nothing else.
+pub fn drawn_cable(seed: u32, wear: DrawnWear, light: DrawnLight) -> Cable {
+  var rng = random.new(seed)
+  random_cable(edit rng, wear, light)
+}
+
 // Returns a cable of up to 400 km in which all the equipment differs from the sample's.
-pub fn random_equipment(edit rng: random.Rng) -> Cable {
+fn random_equipment(edit rng: random.Rng) -> Cable {
   length = 1 + rng.below(400_000)
   first = rng.below(length)
   stretch = Stretch { first, last: min(first + rng.below(100_000), length) }
@@ -81,7 +106,7 @@ pub fn random_equipment(edit rng: random.Rng) -> Cable {
 }
 
 // Returns some aging or none, and up to `most_repairs` repairs.
-pub fn random_wear(edit rng: random.Rng, most_repairs: Int) -> Wear {
+fn random_wear(edit rng: random.Rng, most_repairs: Int) -> Wear {
   Wear {
     aging_db_per_km: F64(rng.below(2)) * rng.float() * 0.1,
     repairs: rng.below(most_repairs + 1),
@@ -93,4 +118,16 @@ pub fn random_wear(edit rng: random.Rng, most_repairs: Int) -> Wear {
 // Returns a light that the cable's amplifiers can emit.
 pub fn random_light(edit rng: random.Rng, cable: Cable) -> Nanowatts {
   1 + rng.below(cable.optics.max_light)
+}
+
+// Returns the cable with one slow channel and a wide coding gap, and receivers that take any signal
+// above the noise. It carries so little that in whole Mb/s, counts often tie or carry nothing.
+pub fn carrying_little(take cable: Cable, noise_figure_db: F64) -> Cable {
+  cable.optics.fiber_pairs = 1
+  cable.optics.channels = 1
+  cable.optics.symbols_per_second = 1e9
+  cable.optics.noise_figure_db = noise_figure_db
+  cable.optics.required_snr_db = 0.0
+  cable.optics.coding_gap_db = 50.0
+  cable
 }
