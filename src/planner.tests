@@ -89,6 +89,25 @@ test "of counts that tie in capacity, the lowest is recommended" {
   expect study.worthwhile_counts().last() == tied[0].layout.repeaters()
 }
 
+// Returns the layout of each count from none to `most`, or of as many as have room. Unlike a study,
+// it doesn't stop for power or noise.
+fn layouts_up_to(cable: Cable, most: Int) -> List<Layout> {
+  var layouts: List<Layout> = [Layout.without_repeaters(cable.route)]
+  for fewer in 0..most {
+    next = placement.add_repeater(layouts[fewer], cable.aged_loss()) else break
+    layouts.push(next)
+  }
+
+  layouts
+}
+
+// Returns the noise at end of life of each of those counts.
+fn noises_up_to(cable: Cable, most: Int) -> List<F64> {
+  layouts_up_to(cable, most).map(layout => {
+    model_noise(cable, layout.spans(), model_repairs(cable, layout.spans()))
+  })
+}
+
 test "no count or light power beats the recommendation, even past the end of the study" {
   var rng = random.new(each(0..25))
   cable = random_regional_cable(edit rng)
@@ -97,15 +116,15 @@ test "no count or light power beats the recommendation, even past the end of the
     else panic("the recommendation is over the voltage limit")
   expect (10.0 * snr.log10()).is_near(design.quality.snr_db, 1e-9)
 
-  var layout = Layout.without_repeaters(cable.route)
-  for _ in 0..Study.of(cable).designs.size * 2 {
+  most = Study.of(cable).designs.size * 2
+  layouts = layouts_up_to(cable, most)
+  expect layouts.size == most + 1
+  for layout in layouts {
     spans = layout.spans()
     for step in 0..100 {
       watts = 2e-3 * F64(0.95).powi(step)
       if model_snr(cable, spans, watts, 0.02) is some(other) { expect other <= snr * 1.000001 }
     }
-
-    layout = placement.add_repeater(layout, cable.optics.loss_db_per_meter) else panic("no room")
   }
 }
 
@@ -163,9 +182,7 @@ test "no count past the end of a study beats the best in it, whatever the equipm
   cable = drawn_cable(seed, each(:no_wear, :aging), :chosen)
   designs = Study.of(cable).designs
   best_db = designs.map(design => design.quality.snr_db).max() else panic("there's a design")
-  var layout = designs[designs.size - 1].layout
-  for _ in 0..10 {
-    layout = placement.add_repeater(layout, cable.aged_loss()) else return
+  for layout in layouts_up_to(cable, designs.size + 9)[designs.size..] {
     for step in 0..40 {
       watts = (F64(cable.optics.max_light) * F64(0.8).powi(step)).ceil() * 1e-9
       if model_snr(cable, layout.spans(), watts, 0.02) is some(snr) {
@@ -175,38 +192,25 @@ test "no count past the end of a study beats the best in it, whatever the equipm
   }
 }
 
-test "counts are placed as on aged fiber, and without repairs, tried until one raises the noise" (
-  seed: u32,
-) {
+test "counts are placed as on aged fiber, with or without repairs" (seed: u32) {
   cable = drawn_cable(seed, each(:aging, :repairs_up_to(200)), :chosen)
-  study = Study.of(cable)
-  var layout = Layout.without_repeaters(cable.route), before = F64.infinity()
-  for design in study.designs {
-    expect design.layout == layout
-    noise = model_noise(cable, layout.spans(), model_repairs(cable, layout.spans()))
-    if cable.wear.repairs == 0 { expect noise <= before * (1.0 + 1e-9) }
-    before = noise
-    layout = placement.add_repeater(layout, cable.aged_loss()) else return
-  }
-
-  if cable.wear.repairs > 0 { return }
-  next = model_noise(cable, layout.spans(), model_repairs(cable, layout.spans()))
-  match study.end {
-    :more_noise => expect next >= before * (1.0 - 1e-9)
-    :no_power => expect next <= before * (1.0 + 1e-9)
-    :no_room => panic("there was room")
-  }
+  designs = Study.of(cable).designs
+  expect designs.map(design => design.layout) == layouts_up_to(cable, designs.size - 1)
 }
 
-// Returns the noise at end of life of each count from none to `most`, or as many as have room.
-fn model_noises(cable: Cable, most: Int) -> List<F64> {
-  var noises = List<F64>(), layout = Layout.without_repeaters(cable.route)
-  for _ in 0..=most {
-    noises.push(model_noise(cable, layout.spans(), model_repairs(cable, layout.spans())))
-    layout = placement.add_repeater(layout, cable.aged_loss()) else break
-  }
+test "without repairs, counts are tried until one raises the noise" (seed: u32) {
+  cable = drawn_cable(seed, :aging, :chosen)
+  study = Study.of(cable)
+  last = study.designs.size - 1
+  noises = noises_up_to(cable, last + 1)
+  for count in 1..=last { expect noises[count] <= noises[count - 1] * (1.0 + 1e-9) }
 
-  noises
+  next = noises.get(last + 1) else return
+  match study.end {
+    :more_noise => expect next >= noises[last] * (1.0 - 1e-9)
+    :no_power => expect next <= noises[last] * (1.0 + 1e-9)
+    :no_room => panic("there was room")
+  }
 }
 
 test "noise ends the counts at the first that's as quiet as the next ten, powered or not" {
@@ -227,7 +231,7 @@ test "noise ends the counts at the first that's as quiet as the next ten, powere
 
   study = Study.of(cable)
   last = study.designs.size - 1
-  noises = model_noises(cable, last + 10)
+  noises = noises_up_to(cable, last + 10)
   for count in 0..=last {
     ahead = noises[count + 1..].first_items(10)
     if count == last and ahead.is_empty() {
@@ -382,14 +386,11 @@ test "no count with the specified light beats the recommendation, even past the 
   cable = drawn_cable(seed, each(:no_wear, :aging), :specified)
   light = cable.specified_light else panic("a light was drawn")
   study = Study.of(cable)
-  var layout = Layout.without_repeaters(cable.route)
-  for _ in 0..study.designs.size + 10 {
+  for layout in layouts_up_to(cable, study.designs.size + 9) {
     if model_snr(cable, layout.spans(), F64(light) * 1e-9, 0.02) is some(snr)
         and 10.0 * snr.log10() >= cable.optics.required_snr_db + 1e-9 {
       best = study.recommended() else panic("this count works")
       expect model_megabits(cable, snr) <= F64(best.megabits_per_second) + 1.0 + 1e-3
     }
-
-    layout = placement.add_repeater(layout, cable.aged_loss()) else return
   }
 }
