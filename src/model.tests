@@ -1,6 +1,7 @@
 // A slow, plain model of README.md's formulas, in watts and ratios. It calls none of the code that
 // it checks, so that one slip can't change both.
 import ./cable { Cable }
+import ./route { Layout }
 
 // Returns the least voltage that feeds these repeaters at end of life, or else the voltage at a
 // `fixed` current.
@@ -37,6 +38,18 @@ pub fn model_repairs(cable: Cable, spans: [Int]) -> List<Int> {
   }
 
   List.filled_by(spans.size, at => earned[at] + dealt[at])
+}
+
+// Returns how many repairs fall in each span if there's one every route's length ÷ `repairs`.
+// Distances are in units of a meter ÷ `repairs`, and the first repair is at `first`.
+pub fn spaced_repairs(layout: Layout, repairs: Int, first: Int) -> List<Int> {
+  var counts = List.filled(layout.repeaters() + 1, 0)
+  for index in 0..repairs {
+    place = first + index * layout.route.length
+    counts[layout.positions.count(position => position * repairs <= place)] += 1
+  }
+
+  counts
 }
 
 // Returns the watts of noise that aged spans with these repairs add to a channel.
