@@ -11,14 +11,153 @@ fn refusal(exit_code: u8, message: Str) -> CommandResult {
   CommandResult { exit_code, stderr: "repeaters: {message}\n" }
 }
 
-const short_report: [u8] = embed "../test/short.out"
+// A command line whose whole output is in test/reports/NAME.out. If it has a problem, it also says
+// that and exits with 1.
+data WholeReport { name: Text, arguments: Text, problem: Text? = none }
 
-test "a short cable's whole report" with scenarios {
+const whole_reports: List<WholeReport> = [
+  WholeReport { name: "short", arguments: "--length 300 --max-voltage 0.5 --avoid 120-170.5" },
+  WholeReport {
+    name: "no_room",
+    arguments: "--length 250 --max-voltage 15 --avoid 170.001-250 --avoid 30-89.999 --avoid 0-40"
+      + " --avoid 90.001-120 --avoid 120.001-169.999 --all",
+  },
+  WholeReport {
+    name: "every_option",
+    arguments: "--length 420.5 --loss 0.17 --noise-figure 5 --efficiency 2.25 --distortion 0"
+      + " --max-voltage 3 --fiber-pairs 8 --channels 64 --symbol-rate 70 --max-light 0.5"
+      + " --required-snr 9 --coding-gap 2 --resistance 1.6 --max-current 0.4 --overhead 8"
+      + " --earth-potential 0.25 --cable-cost 31000 --repeater-cost 250000 --repeaters 5",
+  },
+  WholeReport {
+    name: "repeated_options",
+    arguments: "--length 200 --max-voltage 15 --total-light 24 --total-light 17 --repeaters 5"
+      + " --repeaters 2 --aging 0.01 --repair-loss 8",
+  },
+  WholeReport {
+    name: "carries_nothing",
+    arguments: "--length 2000 --noise-figure 30 --max-voltage 15 --fiber-pairs 1 --channels 1"
+      + " --symbol-rate 1 --required-snr 0 --coding-gap 50",
+  },
+  // A margin that's just below zero is shown as -0.01 dB.
+  WholeReport {
+    name: "barely_too_weak",
+    arguments: "--length 300 --max-voltage 0.5 --avoid 120-170.5 --required-snr 27.372"
+      + " --repeaters 4",
+    problem: "this design is 0.01 dB short of the required signal",
+  },
+  WholeReport {
+    name: "no_wear",
+    arguments: "--length 200 --max-voltage 0.3 --aging 0 --repairs 0 --repair-loss 5"
+      + " --repair-cable 40",
+  },
+  WholeReport {
+    name: "aged_without_repeaters",
+    arguments: "--length 100 --max-voltage 0 --aging 0.01",
+  },
+  WholeReport {
+    name: "worn_pacific",
+    arguments: "--length 9000 --max-voltage 15 --aging 0.005 --repairs 9",
+  },
+  // A margin on the first day doesn't save it.
+  WholeReport {
+    name: "too_weak_when_worn",
+    arguments: "--length 600 --max-voltage 1 --required-snr 20 --aging 0.005 --repairs 1"
+      + " --repeaters 4",
+    problem: "this design is 0.04 dB short of the required signal at end of life",
+  },
+  WholeReport {
+    name: "repairs_by_a_stretch",
+    arguments: "--length 500 --max-voltage 0.9 --avoid 180-290 --repairs 3 --repair-loss 2.5"
+      + " --repair-cable 6.5",
+  },
+  WholeReport {
+    name: "more_repairs_than_spans",
+    arguments: "--length 72 --max-voltage 0.4 --all --aging 0.002 --repairs 7 --repair-cable 0.4",
+  },
+  WholeReport {
+    name: "many_repairs_between_stretches",
+    arguments: "--length 650 --max-voltage 15 --repairs 35 --avoid 20-70 --avoid 240-320",
+  },
+  WholeReport {
+    name: "uneven_shares",
+    arguments: "--length 600 --max-voltage 15 --total-light 14 --avoid 180-210 --avoid 330-420"
+      + " --repairs 12 --repeaters 8",
+  },
+  WholeReport {
+    name: "nearly_even",
+    arguments: "--length 600 --max-voltage 15 --repairs 7 --repeaters 6",
+  },
+  // Repeaters aren't bought just to take a share of the repairs.
+  WholeReport {
+    name: "one_opening",
+    arguments: "--length 400 --max-voltage 15 --avoid 0-199 --avoid 201-400 --repairs 8",
+  },
+  // A count that works is found beyond one that raises the noise.
+  WholeReport {
+    name: "lookahead",
+    arguments: "--length 600 --max-voltage 15 --total-light 12 --avoid 370-400"
+      + " --required-snr 21.3 --repairs 7",
+  },
+  // The first day has the current that the repaired cable needs.
+  WholeReport {
+    name: "one_current_for_life",
+    arguments: "--length 2000 --max-voltage 4 --repairs 40",
+  },
+  WholeReport { name: "total_light", arguments: "--length 600 --max-voltage 15 --total-light 17" },
+  WholeReport {
+    name: "worn_total_light",
+    arguments: "--length 500 --max-voltage 15 --total-light 18.5 --aging 0.005 --repairs 3"
+      + " --avoid 180-290",
+  },
+  WholeReport {
+    name: "too_bright",
+    arguments: "--length 150 --max-voltage 15 --total-light 23 --distortion 900 --all",
+  },
+  WholeReport {
+    name: "half_nanowatt",
+    arguments: "--length 100 --max-voltage 15 --total-light 0 --channels 128 --repeaters 0",
+  },
+  WholeReport {
+    name: "at_max_light",
+    arguments: "--length 200 --max-voltage 15 --total-light 20 --channels 100 --max-light 1"
+      + " --repeaters 2",
+  },
+  // A light just under a milliwatt is 0.00 dBm, without a sign.
+  WholeReport {
+    name: "one_milliwatt",
+    arguments: "--length 310 --max-voltage 15 --total-light 20.79",
+  },
+  WholeReport {
+    name: "unpowered_count",
+    arguments: "--length 700 --max-voltage 1.2 --total-light 17 --repeaters 9 --all",
+    problem: "no such design. Tried up to 7 repeaters: one shore can't power another repeater.",
+  },
+]
+
+const report_files = embed "../test/reports/"
+
+fn WholeReport.output(self) -> Text {
+  (_, bytes) =
+    report_files.first_where(((file, _)) => file == "{@name}.out") else panic("no file for {@name}")
+  bytes.utf8() else panic("a report is text")
+}
+
+test "a whole report is printed to the byte" with scenarios {
+  report = each(whole_reports)
+  stdout = report.output()
   with_tool(() => {
-    result = plan("--length 300 --max-voltage 0.5 --avoid 120-170.5")
-    expect result.exit_code == 0 and result.stderr == ""
-    expect result.stdout.bytes == short_report
+    expect plan(report.arguments) == match report.problem {
+      some(problem) => CommandResult { ..refusal(1, problem), stdout }
+      none => CommandResult { exit_code: 0, stdout }
+    }
   })
+}
+
+test "every file in test/reports is compared" {
+  for (file, _) in report_files {
+    expect whole_reports.any(report => file == "{report.name}.out")
+  }
 }
 
 test "a cable without repeaters has one span and no feed" with scenarios {
@@ -69,16 +208,6 @@ test "a design that only just fails isn't said to be short by nothing" with scen
   with_tool(() => {
     weak = "--length 300 --max-voltage 0.5 --avoid 120-170.5 --required-snr 27.372"
     expect plan(weak).stderr.contains(" is 0.01 dB short")
-    expect plan("{weak} --repeaters 4").stdout.contains("Margin    -0.01 dB")
-  })
-}
-
-test "a light just under a milliwatt is 0.00 dBm, without a sign" with scenarios {
-  with_tool(() => {
-    output = plan("--length 310 --max-voltage 15 --total-light 20.79").stdout
-    expect output.contains("\nLight     0.999583 mW (0.00 dBm) per channel")
-    rows = tradeoff_rows(output)
-    expect rows.size > 0 and rows.all(row => row.words().get(1) == "0.00")
   })
 }
 
@@ -277,137 +406,11 @@ test "repairs raise the gains of the longest spans, and move no repeater" with s
   })
 }
 
-test "repeaters aren't bought just to take a share of the repairs" with scenarios {
+test "repeaters in short spans can't spare a long span its repairs" with scenarios {
   with_tool(() => {
-    output = plan("--length 400 --max-voltage 15 --repairs 8 --avoid 0-199 --avoid 201-400").stdout
-    expect output.lines()[0] == "Recommended: 2 repeaters"
-    expect output.contains("\nMargin    0.07 dB over")
-
     refused = plan("--length 300 --max-voltage 15 --repairs 8 --avoid 30-270")
     expect refused.exit_code == 1 and refused.stdout == ""
     expect refused.stderr.contains(" is 12.21 dB short of the required signal at end of life")
-  })
-}
-
-test "with repairs, a count that works is found beyond one that raises the noise" with scenarios {
-  with_tool(() => {
-    route = "--length 600 --max-voltage 15 --avoid 370-400"
-    result = plan("{route} --repairs 7 --total-light 12 --required-snr 21.3")
-    expect result.exit_code == 0 and result.stdout.starts_with("Recommended: 25 repeaters\n")
-    expect result.stdout.contains("\nMargin    0.01 dB over")
-  })
-}
-
-test "the first day has the current that the repaired cable needs" with scenarios {
-  with_tool(() => {
-    output = plan("--length 2000 --max-voltage 4 --repairs 40").stdout
-    expect output.contains("\nFeed      4000 V at 0.792 A from one shore")
-    expect output.contains("\nFirst day 718.64 Tb/s, margin 12.99 dB, 3684 V at 0.792 A\n")
-  })
-}
-
-// A command line whose whole output is in test/reports/NAME.out. If it has a problem, it also says
-// that and exits with 1.
-data WholeReport { name: Text, arguments: Text, problem: Text? = none }
-
-const report_files = embed "../test/reports/"
-
-const whole_reports: List<WholeReport> = [
-  WholeReport {
-    name: "no_room",
-    arguments: "--length 250 --max-voltage 15 --avoid 170.001-250 --avoid 30-89.999 --avoid 0-40"
-      + " --avoid 90.001-120 --avoid 120.001-169.999 --all",
-  },
-  WholeReport {
-    name: "every_option",
-    arguments: "--length 420.5 --loss 0.17 --noise-figure 5 --efficiency 2.25 --distortion 0"
-      + " --max-voltage 3 --fiber-pairs 8 --channels 64 --symbol-rate 70 --max-light 0.5"
-      + " --required-snr 9 --coding-gap 2 --resistance 1.6 --max-current 0.4 --overhead 8"
-      + " --earth-potential 0.25 --cable-cost 31000 --repeater-cost 250000 --repeaters 5",
-  },
-  WholeReport {
-    name: "repeated_options",
-    arguments: "--length 200 --max-voltage 15 --total-light 24 --total-light 17 --repeaters 5"
-      + " --repeaters 2 --aging 0.01 --repair-loss 8",
-  },
-  WholeReport {
-    name: "carries_nothing",
-    arguments: "--length 2000 --noise-figure 30 --max-voltage 15 --fiber-pairs 1 --channels 1"
-      + " --symbol-rate 1 --required-snr 0 --coding-gap 50",
-  },
-  WholeReport {
-    name: "barely_too_weak",
-    arguments: "--length 300 --max-voltage 0.5 --avoid 120-170.5 --required-snr 27.372"
-      + " --repeaters 4",
-    problem: "this design is 0.01 dB short of the required signal",
-  },
-  WholeReport {
-    name: "many_repairs_between_stretches",
-    arguments: "--length 650 --max-voltage 15 --repairs 35 --avoid 20-70 --avoid 240-320",
-  },
-  WholeReport {
-    name: "unpowered_count",
-    arguments: "--length 700 --max-voltage 1.2 --total-light 17 --repeaters 9 --all",
-    problem: "no such design. Tried up to 7 repeaters: one shore can't power another repeater.",
-  },
-]
-
-test "whole reports" with scenarios {
-  report = each(whole_reports)
-  stdout = expected_report(report_files, report.name)
-  with_tool(() => {
-    expect plan(report.arguments) == match report.problem {
-      some(problem) => CommandResult { ..refusal(1, problem), stdout }
-      none => CommandResult { exit_code: 0, stdout }
-    }
-  })
-}
-
-const end_of_life_reports = embed "../test/end_of_life/"
-const total_light_reports = embed "../test/total_light/"
-
-fn expected_report(reports: [(Str, [u8])], name: Str) -> Str {
-  (_, bytes) =
-    reports.first_where(((file, _)) => file == "{name}.out") else panic("no report {name}")
-  bytes.utf8() else panic("a report is text")
-}
-
-test "whole reports for the end of a cable's life" with scenarios {
-  (name, route, wear) = each(
-    ("pacific", "--length 9000 --max-voltage 15", "--aging 0.005 --repairs 9"),
-    (
-      "stretch",
-      "--length 500 --max-voltage 0.9 --avoid 180-290",
-      "--repairs 3 --repair-loss 2.5 --repair-cable 6.5",
-    ),
-    (
-      "many_repairs",
-      "--length 72 --max-voltage 0.4 --all",
-      "--aging 0.002 --repairs 7 --repair-cable 0.4",
-    ),
-    ("no_repeaters", "--length 100 --max-voltage 0", "--aging 0.01"),
-    (
-      "no_wear",
-      "--length 200 --max-voltage 0.3",
-      "--aging 0 --repairs 0 --repair-loss 5 --repair-cable 40",
-    ),
-    ("one_gap", "--length 400 --max-voltage 15 --avoid 0-199 --avoid 201-400", "--repairs 8"),
-    (
-      "uneven_shares",
-      "--length 600 --max-voltage 15 --total-light 14 --avoid 180-210 --avoid 330-420",
-      "--repairs 12 --repeaters 8",
-    ),
-    ("nearly_even", "--length 600 --max-voltage 15", "--repairs 7 --repeaters 6"),
-    (
-      "lookahead",
-      "--length 600 --max-voltage 15 --total-light 12 --avoid 370-400 --required-snr 21.3",
-      "--repairs 7",
-    ),
-    ("low_voltage", "--length 2000 --max-voltage 4", "--repairs 40"),
-  )
-  with_tool(() => {
-    expect plan("{route} {wear}")
-      == CommandResult { exit_code: 0, stdout: expected_report(end_of_life_reports, name) }
   })
 }
 
@@ -416,12 +419,6 @@ test "a margin on the first day doesn't save a design that's too weak later" wit
     refused = plan("--length 9000 --max-voltage 15 --aging 0.005 --repairs 9 --required-snr 11.5")
     expect refused.exit_code == 1 and refused.stdout == ""
     expect refused.stderr.contains(" at end of life")
-
-    route = "--length 600 --max-voltage 1 --required-snr 20"
-    expect plan("{route} --aging 0.005 --repairs 1 --repeaters 4") == CommandResult {
-      ..refusal(1, "this design is 0.04 dB short of the required signal at end of life"),
-      stdout: expected_report(end_of_life_reports, "too_weak"),
-    }
   })
 }
 
@@ -433,21 +430,6 @@ test "a total light that's out of range, or above --max-light, is refused" with 
   with_tool(() => {
     expect plan("--length 600 --max-voltage 15 --total-light {value}")
       == refusal(2, "{message} (see --help)")
-  })
-}
-
-test "whole reports for a supplier's amplifier" with scenarios {
-  (name, arguments) = each(
-    ("plain", "--length 600 --total-light 17"),
-    ("worn", "--length 500 --total-light 18.5 --aging 0.005 --repairs 3 --avoid 180-290"),
-    ("too_bright", "--length 150 --total-light 23 --distortion 900 --all"),
-    ("half_nanowatt", "--length 100 --total-light 0 --channels 128 --repeaters 0"),
-    ("at_max_light", "--length 200 --total-light 20 --channels 100 --max-light 1 --repeaters 2"),
-    ("one_milliwatt", "--length 310 --total-light 20.79"),
-  )
-  with_tool(() => {
-    stdout = expected_report(total_light_reports, name)
-    expect plan("--max-voltage 15 {arguments}") == CommandResult { exit_code: 0, stdout }
   })
 }
 
