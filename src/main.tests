@@ -1,5 +1,6 @@
 // These tests run the real main on a simulated machine.
 import server/scenarios { CommandResult, run_command }
+import ./printed { Thousandths, line_of, rows_of, thousandths_in, word_in }
 
 const equipment = "--loss 0.155 --noise-figure 4.5 --efficiency 3 --distortion 300"
 
@@ -172,8 +173,8 @@ test "a cable without repeaters has one span and no feed" with scenarios {
 test "a stretch of one point keeps a repeater off that point" with scenarios {
   with_tool(() => {
     middle = "--length 100 --max-voltage 15 --repeaters 1"
-    expect words_of_line(plan(middle).stdout, "       1 ").get(1) == "50.000"
-    expect words_of_line(plan("{middle} --avoid 50-50").stdout, "       1 ").get(1) == "49.999"
+    expect word_in(line_of(plan(middle).stdout, "       1 "), 1) == "50.000"
+    expect word_in(line_of(plan("{middle} --avoid 50-50").stdout, "       1 "), 1) == "49.999"
   })
 }
 
@@ -211,27 +212,20 @@ test "a design that only just fails isn't said to be short by nothing" with scen
   })
 }
 
-// Returns the lines of the table of cost against capacity, without its heading.
-fn tradeoff_rows(output: Str) -> List<Str> {
-  lines = output.lines()
-  title = lines.find_where(line => line == "Cost against capacity") else panic("no tradeoff")
-  copy lines[title + 2..lines.size - 1]
-}
-
 test "the tradeoff is a sample of the full table, and ends at the recommendation" with scenarios {
   with_tool(() => {
     sampled = plan("--length 9000 --max-voltage 15").stdout
     full = plan("--length 9000 --max-voltage 15 --all").stdout
-    sample_rows = tradeoff_rows(sampled)
-    all_rows = tradeoff_rows(full)
-    for count, row in all_rows { expect row.words().first() == "{count}" }
+    sample_rows = rows_of(sampled, "Repeaters ")
+    all_rows = rows_of(full, "Repeaters ")
+    for count, row in all_rows { expect word_in(row, 0) == "{count}" }
     for row in sample_rows {
       expect all_rows.any(other => other.words().list() == row.words().list())
       expect not row.ends_with("too weak")
     }
 
     expect sample_rows.size == 13 and sample_rows[12].ends_with("recommended")
-    expect sample_rows[12].words().first() == words_of_line(sampled, "Recommended").get(1)
+    expect word_in(sample_rows[12], 0) == word_in(line_of(sampled, "Recommended"), 1)
     expect sample_rows.count(row => row.ends_with("best value")) == 1
   })
 }
@@ -239,7 +233,7 @@ test "the tradeoff is a sample of the full table, and ends at the recommendation
 test "--all shows the designs that were tried, even if none works" with scenarios {
   with_tool(() => {
     result = plan("--length 9000 --max-voltage 3 --all")
-    rows = tradeoff_rows(result.stdout)
+    rows = rows_of(result.stdout, "Repeaters ")
     expect result.exit_code == 1 and not result.stdout.contains("ecommended")
     expect rows.size > 1 and rows.all(row => row.ends_with("too weak"))
   })
@@ -308,19 +302,6 @@ test "a mistake in an option is named, and nothing is planned" with scenarios {
   })
 }
 
-// Reads a printed number, which has at most three places, as thousandths.
-fn thousandths(word: Str?) -> Int {
-  (Printed.read(word else "") else panic("that should be a number")).units
-}
-
-type Printed = Decimal(3)
-
-// Returns the words of the first line that starts with `label`.
-fn words_of_line(output: Str, label: Str) -> List<Str> {
-  line = output.lines().first_where(line => line.starts_with(label)) else panic("no {label} line")
-  line.words().list()
-}
-
 // The widths are at most 25.5 km, and eight of them can't make a stretch too long to cross.
 type Stretches = List<(u16, u8)> where it.size <= 8
 
@@ -332,26 +313,25 @@ test "what's printed keeps the spec's rules" (
   length = 700_000 + Int(extra_meters)
   limit = 1000 + 4 * Int(extra_volts)
   forbidden = stretches.map(((at, width)) => (10 * Int(at), 10 * Int(at) + 100 * Int(width)))
-  avoid = forbidden.map(((first, last)) => " --avoid {Printed.units(first)}-{Printed.units(last)}")
+  avoid = forbidden.map(
+    ((first, last)) => " --avoid {Thousandths.units(first)}-{Thousandths.units(last)}"
+  )
   with_tool(() => {
-    sizes = "--length {Printed.units(length)} --max-voltage {Printed.units(limit)}"
+    sizes = "--length {Thousandths.units(length)} --max-voltage {Thousandths.units(limit)}"
     output = plan("{sizes}{avoid.join("")}").stdout
-    expect thousandths(words_of_line(output, "Feed").get(1)) <= limit * 1000
+    expect thousandths_in(line_of(output, "Feed"), 1) <= limit * 1000
 
-    lines = output.lines()
-    heading = lines.find_where(line => line.starts_with("Repeater ")) else panic("no table")
     var spans = 0, total = 0
-    for line in lines[heading + 1..] {
-      if line.is_blank() { break }
+    for line in rows_of(output, "Repeater ") {
       spans += 1
-      total += thousandths(line.words().get(2))
-      expect thousandths(line.words().get(1)) == total
+      total += thousandths_in(line, 2)
+      expect thousandths_in(line, 1) == total
       expect not forbidden.any(((first, last)) => first <= total <= last)
-      expect thousandths(line.words().get(4)) >= thousandths(words_of_line(output, "Margin").get(1))
+      expect thousandths_in(line, 4) >= thousandths_in(line_of(output, "Margin"), 1)
     }
 
     expect total == length
-    expect spans * 1000 == thousandths(words_of_line(output, "Recommended").get(1)) + 1000
+    expect spans * 1000 == thousandths_in(line_of(output, "Recommended"), 1) + 1000
   })
 }
 
@@ -390,18 +370,16 @@ test "a signal that's too weak only once it has aged is refused at end of life" 
 test "repairs raise the gains of the longest spans, and move no repeater" with scenarios {
   with_tool(() => {
     route = "--length 500 --max-voltage 0.9 --avoid 180-290 --repeaters 6"
-    repaired = plan("{route} --repairs 3 --repair-loss 2.5").stdout.lines()
-    expect repaired[1] == "Basis     end of life, with 0.00 dB of aging and 3 repairs"
+    repaired = plan("{route} --repairs 3 --repair-loss 2.5").stdout
+    expect repaired.lines()[1] == "Basis     end of life, with 0.00 dB of aging and 3 repairs"
 
-    heading = repaired.find("Repeater  Position km  Span km  Repairs  Gain dB  Margin dB")
-      else panic("no table")
-    rows = repaired[heading + 1..heading + 8].map(row => row.words().list())
-    expect rows.map(row => row[3]).join(" ") == "0 0 0 1 0 1 1"
-    expect rows.map(row => row[4]).join(" ") == "9.30 9.30 9.30 19.55 10.85 13.35 13.35"
+    rows = rows_of(repaired, "Repeater  Position km  Span km  Repairs  Gain dB  Margin dB")
+    expect rows.map(row => word_in(row, 3)).join(" ") == "0 0 0 1 0 1 1"
+    expect rows.map(row => word_in(row, 4)).join(" ") == "9.30 9.30 9.30 19.55 10.85 13.35 13.35"
 
     unrepaired = plan(route).stdout
-    for row in rows {
-      expect words_of_line(unrepaired, "{row[0].pad_start(8)} ")[..3] == row[..3]
+    for index, row in rows {
+      expect rows_of(unrepaired, "Repeater ")[index].words().list()[..3] == row.words().list()[..3]
     }
   })
 }
@@ -462,10 +440,10 @@ test "a count that one shore can't feed with the specified light is never shown"
     reason = "Tried up to 94 repeaters: one shore can't power another repeater."
     expect plan("{route} --total-light 17 --repeaters 95") == refusal(1, "no such design. {reason}")
 
-    rows = tradeoff_rows(plan("{route} --total-light 17 --all").stdout)
+    rows = rows_of(plan("{route} --total-light 17 --all").stdout, "Repeaters ")
     expect rows.size == 95 and rows[94].ends_with("recommended")
     for row in rows {
-      expect row.words().get(1) == "-3.79" and thousandths(row.words().get(3)) <= 15_000_000
+      expect word_in(row, 1) == "-3.79" and thousandths_in(row, 3) <= 15_000_000
     }
   })
 }

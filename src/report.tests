@@ -1,16 +1,7 @@
 import random
+import ./printed { line_of, number_in, rows_of, word_in }
 import ./route { Stretch }
 import ./samples { carrying_little, drawn_cable, pacific, random_cable, random_light }
-
-fn line_of(text: Str, label: Str) -> Str {
-  text.lines().first_where(line => line.starts_with(label)) else panic("no {label} line")
-}
-
-// Reads the word at `index` in a line as a number.
-fn number_in(line: Str, index: Int) -> F64 {
-  line.words().get(index)?.trim_chars(ascii_set("$(")).to_float()
-    else panic("no number {index} in {line}")
-}
 
 // True if that number is `value`, rounded to two places.
 fn shows(line: Str, index: Int, value: F64) -> Bool {
@@ -25,14 +16,6 @@ fn shows_margin(line: Str, index: Int, margin_db: F64) -> Bool {
 // True if that number is `millivolts`, rounded up to a volt.
 fn shows_volts(line: Str, index: Int, millivolts: Int) -> Bool {
   0.0 <= number_in(line, index) * 1000.0 - F64(millivolts) < 1000.0
-}
-
-// Returns the rows of the table whose heading starts with `label`.
-fn rows_of(text: Str, label: Str) -> List<Str> {
-  lines = text.lines()
-  heading = lines.find_where(line => line.starts_with(label)) else return []
-  rest = lines[heading + 1..]
-  copy rest[..rest.find_where(line => not line.starts_with(" ")) else rest.size]
 }
 
 test "a design is printed with its own figures and positions" (seed: u32) {
@@ -86,7 +69,7 @@ test "each row of the tradeoff has its own count's figures and remarks" (seed: u
 
     is_weak = design.quality.margin_db < 0.0
     expect row.contains("too weak") == is_weak
-    expect (row.words().get(6) == "-") == (is_weak or design.megabits_per_second == 0)
+    expect (word_in(row, 6) == "-") == (is_weak or design.megabits_per_second == 0)
     expect row.contains("recommended") == (study.recommended()?.layout == design.layout)
   }
 }
@@ -191,7 +174,7 @@ test "a long list of counts is spread from its first to its last" {
 test "a design that carries nothing has no cost per Tb/s" {
   cable = carrying_little(pacific, noise_figure_db: 25.0)
   rows = rows_of(Report.of(Study.of(cable), none, false).text, "Repeaters ")
-  expect rows.size == 1 and rows[0].words().get(6) == "-"
+  expect rows.size == 1 and word_in(rows[0], 6) == "-"
   expect not rows[0].contains("best value")
 }
 
