@@ -22,12 +22,11 @@ pub data Design {
 // Works out the design for a layout. Returns none if one shore can't feed that many repeaters.
 pub fn Design.of(cable: Cable, layout: Layout) -> Design? {
   proved require layout.route == cable.route
-  claim if result is some(design) { design.is_supported_by(cable) and design.layout == layout }
+  claim if result is some(design) { design.layout == layout and design.is_fed_for_life(cable) }
   claim if result is some(design) {
     design.has_own_figures(cable) and design.has_right_light(cable)
   }
 
-  claim if result is some(design) { design.can_always_be_fed(cable) }
   claim if result is none {
     not cable.circuit(layout.positions.size).has_room_for(cable.weakest_light())
   }
@@ -48,12 +47,11 @@ pub fn Design.of(cable: Cable, layout: Layout) -> Design? {
       + repeaters * cable.dollars_per_repeater,
   }
 
-  proof feed.less_cable_needs_no_more_voltage(circuit, chosen.circuit_after(cable, 0), light)
+  // The feed was worked out for the last repair, and each earlier day has less cable to drive.
   prove every repairs in 0..=cable.wear.repairs {
-    chosen.circuit_after(cable, repairs)
-      .is_powered(light, cable.supply.max_millivolts, chosen.feed.milliamps)
+    chosen.circuit_after(cable, repairs).is_safely_fed(light, chosen.feed)
   } by {
-    feed.less_cable_is_powered_too(
+    feed.same_feed_is_safe_for_less_cable(
       circuit,
       chosen.circuit_after(cable, repairs),
       light,
@@ -96,13 +94,12 @@ pub fn Design.dollars_per_terabit(self) -> F64? {
 
 // The rest are the terms that claims about a design use.
 
-// True if the design is for this cable's route, and one shore can power it within the limits.
-pub spec fn Design.is_supported_by(self, cable: Cable) -> Bool {
-  millivolts = @feed.conductor_millivolts + @feed.repeater_millivolts + @feed.earth_millivolts
-  @layout.route == cable.route
-    and millivolts <= cable.supply.max_millivolts
-    and @feed.milliamps <= cable.supply.max_milliamps
-    and cable.circuit(@layout.positions.size).is_powered(@light, millivolts, @feed.milliamps)
+// The promise about the feed: the one voltage and current that are shown are within one shore's
+// limits, and power the design's light after any number of repairs, from none to the allowance.
+pub spec fn Design.is_fed_for_life(self, cable: Cable) -> Bool {
+  every repairs in 0..=cable.wear.repairs {
+    @circuit_after(cable, repairs).is_safely_fed(@light, @feed)
+  }
 }
 
 // The design's circuit once it has had this many repairs.
@@ -113,22 +110,13 @@ pub spec fn Design.circuit_after(self, cable: Cable, repairs: Repairs) -> Circui
   }
 }
 
-// True if one shore can feed the design's light within the limits on its first day, and after any
-// number of repairs up to the allowance, without changing the design's current.
-pub spec fn Design.can_always_be_fed(self, cable: Cable) -> Bool {
-  milliamps = @feed.milliamps
-  new = @circuit_after(cable, 0)
-  (new.repeaters == 0 or milliamps >= 1)
-    and new.is_safely_fed(@light, new.feed_at(@light, milliamps))
-    and every repairs in 0..=cable.wear.repairs {
-      @circuit_after(cable, repairs).is_powered(@light, cable.supply.max_millivolts, milliamps)
-    }
-}
-
-// True if the design's signal, margin and capacity are those of its own layout and light.
+// True if the design is for this cable's route, and its signal, margin, capacity and feed are those
+// of its own layout and light.
 pub spec fn Design.has_own_figures(self, cable: Cable) -> Bool {
-  identical(@quality, cable.optics.quality(cable.chain(@layout), @light))
+  @layout.route == cable.route
+    and identical(@quality, cable.optics.quality(cable.chain(@layout), @light))
     and @megabits_per_second == cable.optics.megabits_per_second(@quality)
+    and @feed == cable.circuit(@layout.positions.size).feed(@light)
 }
 
 // True if the design has the clearest light, or else the feed has no room for any that's stronger

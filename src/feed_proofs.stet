@@ -115,16 +115,9 @@ pub proof fn more_repeaters_have_no_room(
   }
 }
 
-// With less repair cable, the same light and current need no more voltage.
-pub proof fn less_cable_needs_no_more_voltage(worn: Circuit, newer: Circuit, light: Nanowatts) {
-  require newer == Circuit { ..worn, repair_meters: newer.repair_meters }
-  require newer.repair_meters <= worn.repair_meters
-  claim newer.feed_at(light, worn.feed(light).milliamps).millivolts()
-    <= worn.feed(light).millivolts()
-}
-
-// A current that's safe for a worn circuit also powers a newer one within the voltage limit.
-pub proof fn less_cable_is_powered_too(
+// A feed that's safe for a worn circuit is safe, unchanged, for one with less repair cable. This is
+// about the exact balance of power.
+pub proof fn same_feed_is_safe_for_less_cable(
   worn: Circuit,
   newer: Circuit,
   light: Nanowatts,
@@ -132,7 +125,7 @@ pub proof fn less_cable_is_powered_too(
 ) {
   require newer == Circuit { ..worn, repair_meters: newer.repair_meters }
   require newer.repair_meters <= worn.repair_meters, worn.is_safely_fed(light, feed)
-  claim newer.is_powered(light, worn.supply.max_millivolts, feed.milliamps)
+  claim newer.is_safely_fed(light, feed)
 
   spec current = feed.milliamps
   spec millivolts = feed.conductor_millivolts + feed.repeater_millivolts + feed.earth_millivolts
@@ -142,9 +135,7 @@ pub proof fn less_cable_is_powered_too(
   if worn.repeaters > 0 {
     more_power_emits_more(
       millivolts * current * 1_000_000 - heat * (worn.length + worn.repair_meters) - fixed,
-      worn.supply.max_millivolts * current * 1_000_000
-        - heat * (worn.length + newer.repair_meters)
-        - fixed,
+      millivolts * current * 1_000_000 - heat * (worn.length + newer.repair_meters) - fixed,
       worn.repeater.efficiency,
     )
   }
@@ -153,4 +144,18 @@ pub proof fn less_cable_is_powered_too(
 proof fn more_power_emits_more(less: Int, more: Int, efficiency: Efficiency) {
   require less <= more
   claim less * efficiency <= more * efficiency
+}
+
+// If the feed is worked out afresh for less repair cable, at the same current, its voltage is no
+// higher. The exact balance doesn't show that, since `feed_at` rounds three drops up, and so could
+// ask for a few millivolts more than a feed that's enough.
+pub proof fn rounded_voltage_is_no_higher_for_less_cable(
+  worn: Circuit,
+  newer: Circuit,
+  light: Nanowatts,
+) {
+  require newer == Circuit { ..worn, repair_meters: newer.repair_meters }
+  require newer.repair_meters <= worn.repair_meters
+  claim newer.feed_at(light, worn.feed(light).milliamps).millivolts()
+    <= worn.feed(light).millivolts()
 }

@@ -192,6 +192,11 @@ pub proof fn recommendation_obeys_the_options(options: Options) {
         }
       }
   }
+
+  // The promise for every number of repairs has to be applied to one of them.
+  prove if Study.of(options.cable()) returns study and study.recommended() is some(design) {
+    design.circuit_after(study.cable, 0).is_safely_fed(design.light, design.feed)
+  }
 }
 
 // Every design that can be shown or listed has the supplier's light if there is one, and never more

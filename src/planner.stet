@@ -18,9 +18,7 @@ pub type Study {
   pub readonly designs: List<Design>,
   pub readonly end: End,
 }
-  claim every design in @designs {
-    design.is_supported_by(@cable) and design.can_always_be_fed(@cable)
-  }
+  claim every design in @designs { design.is_fed_for_life(@cable) }
   claim every design in @designs {
     design.has_own_figures(@cable) and design.has_right_light(@cable)
   }
@@ -148,7 +146,7 @@ pub fn Study.worthwhile_counts(self) -> List<Size> {
 pub fn Study.recommended(self) -> read Design? {
   claim (result is none) == every count in 0..@designs.size { not @works(count) }
   claim if result is some(chosen) {
-    chosen.is_supported_by(@cable) and chosen.quality.margin_db >= 0.0
+    chosen.is_fed_for_life(@cable) and chosen.quality.margin_db >= 0.0
   }
 
   claim if result is some(chosen) { @has(chosen) and @is_best(chosen.layout.positions.size) }

@@ -79,7 +79,7 @@ fn basis_words(cable: Cable) -> Text {
 }
 
 fn first_day_words(cable: Cable, design: Design) -> Text {
-  proved require design.can_always_be_fed(cable)
+  proved require design.is_fed_for_life(cable) and design.has_own_figures(cable)
 
   day = FirstDay.of(cable, design)
   power: Text = if design.layout.repeaters() == 0 { "no feed" } else { volts_and_amps(day.feed) }
