@@ -20,12 +20,17 @@ pub fn Report.of(study: Study, count: Int?, lists_all: Bool) -> Report {
 
   design = design_to_show(study, count) else return Report {
     text: if lists_all { tradeoff(study, lists_all) } else { "" },
-    problem: if count is none { shortfall(study) } else { "no such design. {extent(study)}" },
+    problem: if count is none { no_design_words(study) } else { "no such design. {extent(study)}" },
   }
 
   var text = describe(study, design)
   if lists_all or study.recommended() is not none { text.add("\n{tradeoff(study, lists_all)}") }
-  problem: Text? = if design.has_margin() { none } else { "this design {gap(study.cable, design)}" }
+  problem: Text? = if design.has_margin() {
+    none
+  } else {
+    "this design {too_weak_words(study.cable, design)}"
+  }
+
   Report { text, problem }
 }
 
@@ -143,35 +148,27 @@ fn volts_and_amps(feed: Feed) -> Text {
 
 // Returns a row for each span, named for the repeater or the shore that it ends at.
 fn span_table(cable: Cable, design: Design) -> Text {
-  var rows: List<List<Text>> = [
-    ["Repeater", "Position km", "Span km", "Repairs", "Gain dB", "Margin dB"],
-  ]
+  has_repairs = cable.wear.repairs > 0
+  var heading: List<Text> = ["Repeater", "Position km", "Span km"]
+  if has_repairs { heading.push("Repairs") }
+  heading.append(["Gain dB", "Margin dB"])
 
   spans = design.layout.spans()
   repairs = cable.wear.repairs_by_span(spans)
   gains_db = cable.gains_db(design.layout)
   qualities = cable.qualities(design.layout, design.light)
-  var position = 0
+  var rows: List<List<Text>> = [heading], position = 0
   for index, span in spans {
     position += span
-    rows.push([
-      if index < design.layout.repeaters() { "{index + 1}" } else { "shore" },
-      km(position),
-      km(span),
-      "{repairs[index]}",
-      db(gains_db[index]),
-      margin(qualities[index].margin_db),
-    ])
-  }
-
-  if cable.wear.repairs == 0 {
-    for edit row in rows { _ = row.remove(repairs_column) }
+    name: Text = if index < design.layout.repeaters() { "{index + 1}" } else { "shore" }
+    var row: List<Text> = [name, km(position), km(span)]
+    if has_repairs { row.push("{repairs[index]}") }
+    row.append([db(gains_db[index]), margin(qualities[index].margin_db)])
+    rows.push(row)
   }
 
   unicode.format_table(rows, [:right; 6])
 }
-
-const repairs_column = 3
 
 // Returns the table of cost against capacity. Unless it `lists_all` the counts that were studied,
 // it has a sample of those that are worth paying for.
@@ -238,19 +235,21 @@ table end_words(end: End) -> Str {
 }
 
 // Says why a study recommends nothing.
-fn shortfall(study: Study) -> Text {
+fn no_design_words(study: Study) -> Text {
   nearest = study.designs.max_by(design => design.quality.margin_db)
     else panic("a cable without repeaters needs no power, so it's always studied")
   count = repeaters(nearest.layout.repeaters())
-  cause = shortfall_cause(study, nearest)
-  "no design works: the nearest has {count} and {gap(study.cable, nearest)}, {cause}"
+  cause = hindrance_words(study, nearest)
+  "no design works: the nearest has {count} and {too_weak_words(study.cable, nearest)}, {cause}"
 }
 
-fn gap(cable: Cable, design: Design) -> Text {
-  "is {shortage(design.quality.margin_db)} dB short of the required signal{when_words(cable)}"
+// Says by how much one design misses the required signal.
+fn too_weak_words(cable: Cable, design: Design) -> Text {
+  "is {missing_db(design.quality.margin_db)} dB short of the required signal{when_words(cable)}"
 }
 
-fn shortfall_cause(study: Study, nearest: Design) -> Text {
+// Says what keeps the nearest design from doing better.
+fn hindrance_words(study: Study, nearest: Design) -> Text {
   is_last = nearest.layout.repeaters() == study.designs.size - 1
   if is_last and study.end != :more_noise { return "and {end_words(study.end)}" }
   longest = nearest.layout.spans().max() else panic("a layout has a span")
@@ -272,10 +271,10 @@ fn db(value: F64) -> Text {
 }
 
 // A negative margin is shown as at least a hundredth short, since 0.00 dB would be enough.
-fn shortage(margin_db: F64) -> Text { db(max(-margin_db, 0.01)) }
+fn missing_db(margin_db: F64) -> Text { db(max(-margin_db, 0.01)) }
 
 fn margin(margin_db: F64) -> Text {
-  if margin_db < 0.0 { "-{shortage(margin_db)}" } else { db(margin_db) }
+  if margin_db < 0.0 { "-{missing_db(margin_db)}" } else { db(margin_db) }
 }
 
 // This rounds up, so that a feed is never shown as lower than it is.
