@@ -43,8 +43,8 @@ None.
 
 ### Reports
 - Margins are for light that travels from the first shore. The other direction ends with the same.
-- A margin of exactly 0 dB is enough, and one that's below it is shown as at least 0.01 dB short.
-  Any other figure that rounds to zero is shown without a sign.
+- A margin that's below 0 dB is shown as at least 0.01 dB short. Any other figure that rounds to
+  zero is shown without a sign.
 - Printed voltages are each rounded up, so the parts may add up to 2 V more than the total.
 - The tradeoff lists up to 12 of the counts that work and beat every lower count, and the one that
   costs least per Tb/s, if any carries a whole Mb/s.

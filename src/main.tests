@@ -155,6 +155,17 @@ test "a whole report is printed to the byte" with scenarios {
   })
 }
 
+const readme: [u8] = embed "../README.md"
+
+test "README.md's example is the short report, with all of its output" {
+  example = whole_reports.first_where(report => report.name == "short") else panic("no such report")
+  expect readme.contains("    out/repeaters {equipment} \\\n      {example.arguments}\n")
+
+  indented: List<Text> =
+    example.output().lines().map(line => if line == "" { "" } else { "    {line}" })
+  expect readme.contains(indented.join("\n"))
+}
+
 test "every file in test/reports is compared" {
   for (file, _) in report_files {
     expect whole_reports.any(report => file == "{report.name}.out")
