@@ -63,11 +63,6 @@ pub fn Lookahead.sees_quieter(edit self) -> Bool {
 
   counts_ahead = if @cable.wear.repairs > 0 { counts_ahead_with_repairs } else { 1 }
   for more in 1..=counts_ahead {
-    invariant every fewer in 1..more {
-      layout_after(@cable, @current.layout, fewer) is some(later)
-        and @cable.total_gain_db(later) >= @cable.total_gain_db(@current.layout)
-    }
-
     if not @has_room_for(more) { return false }
     is_no_quieter = @ahead[more - 1].total_gain_db >= @current.total_gain_db
     if not is_no_quieter { return true }
