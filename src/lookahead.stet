@@ -36,8 +36,8 @@ pub fn Lookahead.new(cable: Cable) -> Lookahead {
   Lookahead { cable, current: Count.of(cable, Layout.without_repeaters(cable.route)), ahead: [] }
 }
 
-// True if the route has room for `more` repeaters than the current count.
-pub fn Lookahead.has_room_for(edit self, more: Size) -> Bool {
+// Places the next `more` counts. Returns false if the route has no room for that many repeaters.
+pub fn Lookahead.can_place(edit self, more: Size) -> Bool {
   claim result == (layout_after(@cable, @current.layout, more) is not none)
   claim result == (@ahead.size >= more)
   claim every beyond: Int {
@@ -63,7 +63,9 @@ pub fn Lookahead.sees_quieter(edit self) -> Bool {
 
   counts_ahead = if @cable.wear.repairs > 0 { counts_ahead_with_repairs } else { 1 }
   for more in 1..=counts_ahead {
-    if not @has_room_for(more) { return false }
+    if not @can_place(more) { return false }
+
+    // This isn't written with `<`, since the prover can't rule out a NaN.
     is_no_quieter = @ahead[more - 1].total_gain_db >= @current.total_gain_db
     if not is_no_quieter { return true }
   }

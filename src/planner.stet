@@ -57,7 +57,7 @@ pub fn Study.of(cable: Cable) -> Study {
     }
 
     designs.push(design)
-    if not counts.has_room_for(1) { return Study { cable, designs, end: :no_room } }
+    if not counts.can_place(1) { return Study { cable, designs, end: :no_room } }
     if not counts.sees_quieter() { return Study { cable, designs, end: :more_noise } }
     counts.advance()
   }
