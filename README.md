@@ -133,7 +133,7 @@ A transpacific route with 300 stretches takes under a second, and one with 1,000
 time grows with the square of their number, so 3,000 take 20 to 50 seconds. That's so with wide
 stretches among them too, wherever they lie. The longer times are for dozens of stretches of 3 to
 15 km with little room between them. The longest route on the worst fiber (50,000 km at 1 dB/km)
-takes 15 seconds and 600 MB, or with the most wear, 20 seconds and 850 MB.
+takes up to 15 seconds and 600 MB, or with the most wear, 20 seconds and 850 MB.
 
 ## The model
 Each amplifier, including one on the receiving shore, restores every channel to the same power P.
